@@ -1,0 +1,34 @@
+fn problem_with(text: Str) -> Text {
+  _ = Drill.read(text) catch e { return "{e}" }
+  "none"
+}
+
+test "rows may come in any order, and columns too" {
+  drill =
+    Drill.read("Performer, Y, X, Set, Note\r\nT2, 4, -2.5, 1A,\r\nT2,0,0,1,hold\r\nT1,8,1,1A,\r\n")
+  expect drill.performers == ["T2", "T1"]
+  expect drill.sets.map(set => set.name) == ["1A", "1"]
+  expect drill.sets[0].marchers == [
+    Marcher { performer: "T2", position: Point(-2.5, 4) },
+    Marcher { performer: "T1", position: Point(1, 8) },
+  ]
+}
+
+test "a mistake is reported with its place" {
+  (rows, problem) = each(
+    ("1,T1,0,0\n2,T1,0,0\n1,T1,4,4", "T1 already has a position in set 1, on line 4"),
+    ("1,T1,0", "a row has a different number of cells than the header, on line 2"),
+    ("1,T1,left,0", "x: must be a number with at most 6 decimal places, on line 2"),
+    ("1,T1,0.1234567,0", "x: must be a number with at most 6 decimal places, on line 2"),
+    ("1,T1,0,10000.1", "y: must be from -10000 to 10000 steps, on line 2"),
+    ("1, ,0,0", "performer: must be one line of text, and not blank, on line 2"),
+    ("1,\"T\n1\",0,0", "performer: must be one line of text, and not blank, on line 2"),
+  )
+
+  expect problem_with("set,performer,x,y\n{rows}") == problem
+}
+
+test "a file needs its columns and a position" {
+  expect problem_with("set,performer,x\n1,T1,0") == "y: there's no column with this name, on line 2"
+  expect problem_with(each("", "set,performer,x,y\n")) == "the drill has no positions"
+}
