@@ -30,6 +30,15 @@ pub fn Direction.spot(self, field: Field) -> Point {
   Point { x: @across.x(field), y: @deep.y(field) }
 }
 
+// Whether the two have the same distances from the same lines, on opposite sides.
+pub fn Direction.mirrors(self, other: Direction) -> Bool {
+  @deep == other.deep and match (@across, other.across) {
+    (:midfield, :midfield) => true
+    (:side(side, from), :side(other_side, other_from)) => side != other_side and from == other_from
+    else => false
+  }
+}
+
 // The words for a negative and a positive distance along one axis.
 data Ways { negative: Str, positive: Str }
 

@@ -24,7 +24,7 @@ Row is csv.Csv
 
 pub data PlacedTwice { line: Int, set: Text, performer: Text }
 
-PlacedTwice is Shown {
+pub PlacedTwice is Shown {
   fn text(self) -> Text {
     "{@performer} already has a position in set {@set}, on line {@line}"
   }
@@ -32,7 +32,7 @@ PlacedTwice is Shown {
 
 pub data NoPositions {}
 
-NoPositions is Shown {
+pub NoPositions is Shown {
   fn text(self) -> Text { "the drill has no positions" }
 }
 

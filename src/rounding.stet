@@ -7,13 +7,13 @@ import ./legacy { MarksPerStep }
 // It divides a step, and is an exact decimal, since that's how sheets print it.
 pub data Fraction { size: Steps } where 0 < size <= 1 and 1_000_000 % size.units == 0
 
-Fraction is Shown {
+pub Fraction is Shown {
   fn text(self) -> Text {
     if @size == 1 { "1" } else { "1/{@marks_per_step()}" }
   }
 }
 
-Fraction is FromText {
+pub Fraction is FromText {
   misfit = "must divide a step into exact decimals, as 1, 1/2, 1/4, 1/8 and 0.1 do"
 
   fn read(text: Str) -> Fraction? {
