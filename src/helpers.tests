@@ -1,4 +1,5 @@
 // Shared by several modules' tests.
+import ./drill { Drill }
 import ./field { Field, Steps }
 import ./legacy { Legacy, Level }
 import ./rounding { Fraction, Grid }
@@ -9,3 +10,5 @@ pub fn grid_of(level: Level, fraction: Steps) -> Grid {
     fraction: Fraction { size: fraction },
   }
 }
+
+pub fn drill_of(rows: Str) -> Drill { Drill.read("set,performer,x,y\n{rows}") }

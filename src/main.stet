@@ -4,8 +4,9 @@
 import cli
 import io
 import system
+import ./crowding { crowds }
 import ./drill { Drill }
-import ./edition { new_edition }
+import ./edition { Page, new_edition }
 import ./field { Field }
 import ./legacy { Legacy, Level }
 import ./report
@@ -33,6 +34,7 @@ Sheets is cli.Cli { performer as "--performer NAME" }
 
 type Failure { exit_code: u8, message: Text }
 
+const crowded: u8 = 1
 const bad_input: u8 = 2
 const output_lost: u8 = 3
 
@@ -54,7 +56,24 @@ fn chosen_performers(drill: Drill, names: [Text]) -> List<Text> {
   drill.performers.filter(performer => names.is_empty() or names.has(performer))
 }
 
-fn run(options: Options) {
+// Returns whether there were any.
+fn warn_of_crowds(fraction: Fraction, pages: [Page]) -> Bool {
+  var is_crowded = false
+  for page in pages {
+    for crowd in crowds(fraction, page) {
+      io.print_error("coords: on one spot in set {page.set}: {crowd.join(", ")}")
+      is_crowded = true
+    }
+  }
+
+  is_crowded
+}
+
+fn run(options: Options) -> u8 {
+  // The warnings go first, since a reader that closes the output early ends the program.
+  claim before io.with_stdout(_) { warn_of_crowds returned _ }
+  claim if succeeds { warn_of_crowds returned _ }
+
   :sheets(file, sheets) = options.command
   drill = read_drill(file)
   grid = Grid {
@@ -62,17 +81,19 @@ fn run(options: Options) {
     fraction: options.fraction,
   }
 
-  output = report.sheets(new_edition(grid, drill), chosen_performers(drill, sheets.performer))
+  pages = new_edition(grid, drill)
+  output = report.sheets(pages, chosen_performers(drill, sheets.performer))
+  is_crowded = warn_of_crowds(grid.fraction, pages)
   io.with_stdout(add => add(output)) catch e {
     fail Failure { exit_code: output_lost, message: "the output is incomplete: {e}" }
   }
+
+  if is_crowded { crowded } else { 0 }
 }
 
 fn main() -> u8 {
   options = cli.read<Options>("coords") catch e { return cli.report(e) }
   run(options) catch failure {
-    return io.report(failure.exit_code, "coords: {system.unquoted_line(failure.message)}")
+    io.report(failure.exit_code, "coords: {system.unquoted_line(failure.message)}")
   }
-
-  0
 }

@@ -55,3 +55,11 @@ test "bad input prints no sheets" with scenarios {
     expect run_command("sheets d.csv") == refusal("d.csv: the drill has no positions")
   })
 }
+
+test "marchers on one spot are reported, whoever's sheet is printed" with scenarios {
+  with_drill("1,A,0,0\n1,B,8,0\n1,C,16,0\n2,A,4.1,0\n2,B,3.9,0\n2,C,16,0", () => {
+    outcome = run_command("sheets d.csv --performer C")
+    expect outcome.exit_code == 1 and outcome.stdout.starts_with("Performer C\n")
+    expect outcome.stderr == "coords: on one spot in set 2: A, B\n"
+  })
+}

@@ -1,0 +1,45 @@
+// Finds the marchers that an edition puts on one spot.
+import ./edition { Entry, Page }
+import ./field { Point, ticks }
+import ./rounding { Fraction }
+
+// Spots that are counted from different landmarks can miss each other by an inch, so it isn't
+// enough to look for equal ones. These are nearer than two marks, on both axes.
+fn is_one_spot(fraction: Fraction, a: Point, b: Point) -> Bool {
+  claim if a == b { result }
+  claim result == (max((a.x - b.x).abs(), (a.y - b.y).abs()) < ticks(fraction.size))
+
+  fraction.covers(a.x, b.x) and fraction.covers(a.y, b.y)
+}
+
+// Returns the performers at each spot that has more than one.
+pub fn crowds(fraction: Fraction, page: Page) -> List<List<Text>> {
+  claim every i, a in page.entries {
+    every j, b in page.entries {
+      if i != j and is_one_spot(fraction, a.spot, b.spot) {
+        any crowd in result {
+          crowd.has(a.marcher.performer) and crowd.has(b.marcher.performer)
+        }
+      }
+    }
+  }
+
+  claim every crowd in result {
+    crowd.size > 1
+      and any entry in page.entries { crowd == performers_at(fraction, page, entry.spot) }
+  }
+
+  var found = List<List<Text>>()
+  for entry in page.entries {
+    crowd = performers_at(fraction, page, entry.spot)
+    if crowd.size > 1 { found.push_unique(crowd) }
+  }
+
+  found
+}
+
+fn performers_at(fraction: Fraction, page: Page, spot: Point) -> List<Text> {
+  page.entries
+    .filter(entry => is_one_spot(fraction, spot, entry.spot))
+    .map(entry => entry.marcher.performer)
+}
