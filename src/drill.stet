@@ -1,11 +1,12 @@
 // A drill: where each performer stands in each set, as read from a CSV file.
 import csv
 import ./field { Point, Steps }
+import ./rank { Member, Rank }
 
 pub data Marcher { performer: Text, position: Point }
 
 // One of the drill's sets. Nobody is in it twice.
-pub data Formation { name: Text, marchers: List<Marcher> = [] }
+pub data Formation { name: Text, marchers: List<Marcher>, ranks: List<Rank> }
 
 // Both lists are in the order in which the file first names their items.
 pub data Drill { sets: List<Formation>, performers: List<Text> }
@@ -18,7 +19,8 @@ type Name = Text
 // This is some miles, and keeps sums of lengths far from overflowing.
 type Coordinate = Steps where -10_000 <= it <= 10_000, "must be from -10000 to 10000 steps"
 
-data Row { set: Name, performer: Name, x: Coordinate, y: Coordinate }
+// `rank` names the ranks that the marcher is in, with semicolons between them.
+data Row { set: Name, performer: Name, x: Coordinate, y: Coordinate, rank: Name? }
 
 Row is csv.Csv
 
@@ -40,16 +42,43 @@ pub fn Drill.read(text: Str) -> Drill {
   var reader = csv.named_reader(text, ',')
   reader.rename_columns(name => name.trim().lower_ascii())
 
-  var sets = Map<Text, Formation>(), performers = Set<Text>(), placed = Set<(Text, Text)>()
+  options = csv.RecordOptions { allow_missing: ["rank"], trim_cells: true }
+  var sets = Map<Text, List<Row>>(), performers = Set<Text>(), placed = Set<(Text, Text)>()
   while reader.next() {
-    Row { set, performer, x, y } = reader.decode<Row>(csv.RecordOptions { trim_cells: true })
-    if placed.has((set, performer)) { fail PlacedTwice { line: reader.line, set, performer } }
-    placed.add((set, performer))
-    performers.add(performer)
-    edit formation = sets.get_or_insert(set, Formation { name: set })
-    formation.marchers.push(Marcher { performer, position: Point(x, y) })
+    row = reader.decode<Row>(options)
+    if placed.has((row.set, row.performer)) {
+      fail PlacedTwice { line: reader.line, set: row.set, performer: row.performer }
+    }
+
+    placed.add((row.set, row.performer))
+    performers.add(row.performer)
+    sets.get_or_insert(row.set, []).push(row)
   }
 
   if sets.is_empty() { fail NoPositions {} }
-  Drill { sets: sets.values(), performers: performers.keys() }
+  Drill { sets: sets.map((name, rows) => formation_of(name, rows)), performers: performers.keys() }
+}
+
+fn formation_of(name: Str, rows: [Row]) -> Formation {
+  var marchers = List<Marcher>(), ranks = Map<Text, List<Member>>()
+  for index, row in rows {
+    position = Point(row.x, row.y)
+    marchers.push(Marcher { performer: row.performer, position })
+    for rank in rank_names(row) {
+      ranks.get_or_insert(rank, []).push(Member { index, position })
+    }
+  }
+
+  Formation { name, marchers, ranks: ranks.map((rank, members) => Rank(rank, members)) }
+}
+
+fn rank_names(row: Row) -> List<Text> {
+  var names = List<Text>()
+  if row.rank is some(cell) {
+    for name in cell.split(';') {
+      if not name.is_blank() { names.push_unique(name.trim()) }
+    }
+  }
+
+  names
 }

@@ -32,3 +32,13 @@ test "a file needs its columns and a position" {
   expect problem_with("set,performer,x\n1,T1,0") == "y: there's no column with this name, on line 2"
   expect problem_with(each("", "set,performer,x,y\n")) == "the drill has no positions"
 }
+
+test "a marcher can be in several ranks, or none, and each set has its own" {
+  rows = "1,A,4,0,front; left;front;\n1,B,0,0,front\n1,C,4,2,left\n1,D,9,9, \n2,A,0,0,front"
+  drill = Drill.read("set,performer,x,y,rank\n{rows}")
+  described = drill.sets.map(set => {
+    set.ranks.map(rank => "{rank.name} {rank.members.map(member => member.index)}").join(", ")
+  })
+
+  expect described == ["front [1, 0], left [0, 2]", "front [0]"]
+}
