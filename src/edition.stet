@@ -3,6 +3,7 @@ import ./direction { Direction }
 import ./drill { Drill, Formation, Marcher }
 import ./field { Point, ticks }
 import ./legacy { Wording }
+import ./plan { Plan }
 import ./rounding { Grid }
 
 // `direction` is what the words were read as, and `spot` is where that leads.
@@ -25,25 +26,20 @@ pub fn new_edition(grid: Grid, drill: Drill) -> List<Page> {
     }
   }
 
-  drill.sets.map(set => new_page(grid, set))
+  drill.sets.map(set => new_page(grid, set, Plan(grid, set)))
 }
 
-fn new_page(grid: Grid, set: Formation) -> Page {
+fn new_page(grid: Grid, set: Formation, plan: Plan) -> Page {
   claim result.entries.map(entry => entry.marcher) == set.marchers
   claim is_accurate(grid, result) and is_symmetric(result)
 
-  Page { set: set.name, entries: set.marchers.map(marcher => new_entry(grid, marcher)) }
+  Page { set: set.name, entries: set.marchers.map(marcher => new_entry(grid, marcher, plan)) }
 }
 
-fn new_entry(grid: Grid, marcher: Marcher) -> Entry {
+fn new_entry(grid: Grid, marcher: Marcher, plan: Plan) -> Entry {
   claim Direction.read(result.wording, grid.field) == result.direction
 
-  position = marcher.position
-  direction = Direction {
-    across: grid.across(position.x, :nearest),
-    deep: grid.deep(position.y, :nearest),
-  }
-
+  direction = plan.direction(grid, marcher.position)
   wording = direction.wording(grid.field)
   if Direction.read(wording, grid.field) != direction {
     panic("a direction's words don't read back")

@@ -1,0 +1,143 @@
+// Decides which way to round each coordinate in a set, so that its even ranks stay even.
+//
+// A choice belongs to a coordinate and not to a marcher, and both sides of the field share it. So
+// whatever is chosen, mirrored pairs stay mirrored, and rows and columns stay straight.
+import ./direction { Direction }
+import ./drill { Formation }
+import ./field { Point }
+import ./rounding { Choice, Grid }
+
+type Axis = across | deep
+
+fn Axis.coordinate(self, point: Point) -> Int {
+  if self == :across { point.x } else { point.y }
+}
+
+fn Axis.key(self, coordinate: Int) -> Int {
+  if self == :across { coordinate.abs() } else { coordinate }
+}
+
+// The coordinate that a marcher is sent to.
+fn Axis.mark(self, grid: Grid, coordinate: Int, choice: Choice) -> Int {
+  match self {
+    :across => grid.across(coordinate, choice).x(grid.field)
+    :deep => grid.deep(coordinate, choice).y(grid.field)
+  }
+}
+
+// Choices on one axis, by key. A key that's missing goes to the nearest mark.
+type Choices = Map<Int, Choice>
+
+fn choice_at(choices: Choices, key: Int) -> Choice { choices.get(key) else :nearest }
+
+pub type Plan { across: Choices = Map(), deep: Choices = Map() }
+
+pub fn Plan.new(grid: Grid, set: Formation) -> Plan {
+  Plan { across: plan_axis(grid, :across, set), deep: plan_axis(grid, :deep, set) }
+}
+
+pub fn Plan.direction(self, grid: Grid, position: Point) -> Direction {
+  Direction {
+    across: grid.across(position.x, choice_at(@across, Axis.across.key(position.x))),
+    deep: grid.deep(position.y, choice_at(@deep, Axis.deep.key(position.y))),
+  }
+}
+
+// One rank on one axis, with every way to space it evenly, best first.
+data Line { layouts: List<Choices>, size: Size }
+
+fn Line.is_even_under(self, choices: Choices) -> Bool {
+  @layouts.any(layout => layout.all((key, choice) => choice_at(choices, key) == choice))
+}
+
+fn agrees(layout: Choices, fixed: Choices) -> Bool {
+  layout.all((key, choice) => not fixed.has(key) or fixed.get(key) == choice)
+}
+
+fn overlaid(take below: Choices, above: Choices) -> Choices {
+  for key, choice in above { below[key] = choice }
+  below
+}
+
+// Ranks that share a coordinate may not all be possible. Those that plain rounding keeps even have
+// priority, and then longer ones. A rank is only given up if it can't be had with those before it.
+fn plan_axis(grid: Grid, axis: Axis, set: Formation) -> Choices {
+  var lines = List<Line>()
+  for rank in set.ranks {
+    coordinates = rank.members.map(member => axis.coordinate(member.position))
+    if rank.is_even() and can_become_uneven(coordinates) {
+      lines.push(Line { layouts: even_layouts(grid, axis, coordinates), size: coordinates.size })
+    }
+  }
+
+  lines.sort_by(line => (not line.is_even_under(Map()), -line.size))
+
+  var choices: Choices = Map(), kept = List<Line>()
+  for line in take lines {
+    kept.push(line)
+    if repaired(kept, choices, Map()) is some(better) { choices = better } else { _ = kept.pop() }
+  }
+
+  choices
+}
+
+fn can_become_uneven(coordinates: [Int]) -> Bool {
+  coordinates.size > 2 and coordinates.any(coordinate => coordinate != coordinates[0])
+}
+
+// Changes `choices` until all the lines are even, leaving `fixed` as it is, or returns none if that
+// can't be done. It only visits lines that a change upsets, and takes the one with the fewest ways
+// out first, so a dead end shows up before there's much to undo.
+fn repaired(lines: [Line], choices: Choices, fixed: Choices) -> Choices? {
+  ways_out = lines
+    .filter(line => not line.is_even_under(choices))
+    .map(line => line.layouts.filter(layout => agrees(layout, fixed)))
+  fewest = ways_out.min_by(layouts => layouts.size) else return choices
+  for layout in fewest {
+    if repaired(lines, overlaid(copy choices, layout), overlaid(copy fixed, layout))
+        is some(found) {
+      return found
+    }
+  }
+
+  none
+}
+
+// The first two marks decide where the rest have to be. The best layout has the fewest marchers
+// counting from their farther landmark, and then the least error.
+fn even_layouts(grid: Grid, axis: Axis, coordinates: [Int]) -> List<Choices> {
+  require coordinates.size >= 2
+
+  var layouts = List<Choices>()
+  for first in Choice.all {
+    for second in Choice.all {
+      start = axis.mark(grid, coordinates[0], first)
+      gap = axis.mark(grid, coordinates[1], second) - start
+      if layout_from(grid, axis, coordinates, start, gap) is some(layout) {
+        layouts.push_unique(layout)
+      }
+    }
+  }
+
+  layouts.sorted_by(
+    layout => (
+      layout.count((_, choice) => choice.is_far_landmark),
+      layout.map((key, choice) => (axis.mark(grid, key, choice) - key).abs()).sum(),
+    )
+  )
+}
+
+// Where several choices reach a mark, this always takes the first, so two layouts that agree on a
+// mark agree on its choice.
+fn layout_from(grid: Grid, axis: Axis, coordinates: [Int], start: Int, gap: Int) -> Choices? {
+  var layout: Choices = Map()
+  for at, coordinate in coordinates {
+    choice =
+      try Choice.all.first_where(choice => axis.mark(grid, coordinate, choice) == start + at * gap)
+
+    // A rank that crosses midfield can have both halves of a mirrored pair.
+    if layout.get_or_insert(axis.key(coordinate), choice) != choice { return none }
+  }
+
+  layout
+}

@@ -1,0 +1,146 @@
+import ./drill { Drill }
+import ./field { Steps }
+import ./helpers { grid_of }
+import ./rank { unevenness }
+
+// Each row is "x,y,ranks", and gets a performer of its own.
+fn set_of(rows: [Text]) -> Formation {
+  lines = List.filled_by(rows.size, at => "1,P{at},{rows[at]}")
+  Drill.read("set,performer,x,y,rank\n{lines.join("\n")}").sets[0]
+}
+
+// Each item is a rank's name and its members' x. Every rank gets a row of the field to itself.
+fn ranks_across(ranks: [(Str, List<Steps>)]) -> Formation {
+  var rows = List<Text>()
+  for at, (name, xs) in ranks {
+    for x in xs { rows.push("{x},{2 * at},{name}") }
+  }
+
+  set_of(rows)
+}
+
+fn spots(grid: Grid, set: Formation) -> List<Point> {
+  plan = Plan(grid, set)
+  set.marchers.map(marcher => plan.direction(grid, marcher.position).spot(grid.field))
+}
+
+// Where each marcher is sent from side to side, when rounding to whole steps.
+fn whole_steps(ranks: [(Str, List<Steps>)]) -> List<Int> {
+  spots(grid_of(:college, 1), ranks_across(ranks)).map(spot => spot.x / field.ticks_per_step)
+}
+
+test "a rank that plain rounding would break stays even, with the least error" {
+  expect whole_steps([("", [1.3, 3.4, 5.5, 7.6])]) == [1, 3, 6, 8]
+  expect whole_steps([("a", [1.3, 3.4, 5.5, 7.6])]) == [1, 3, 5, 7]
+  expect whole_steps([("a", [1.4, 3.5, 5.6, 7.7])]) == [2, 4, 6, 8]
+}
+
+test "a mirrored partner outside the rank moves with it" {
+  expect whole_steps([("a", [1.4, 3.5, 5.6, 7.7]), ("", [-1.4])]) == [2, 4, 6, 8, -2]
+}
+
+test "a rank is left alone if it isn't even, or can't be" {
+  expect whole_steps([("arc", [1.3, 3.4, 5.6])]) == [1, 3, 6]
+  expect whole_steps([("a", [0, 2.5, 5, 7.5])]) == [0, 3, 5, 8]
+}
+
+test "a rank across midfield isn't evened at the cost of its symmetry" {
+  // -4, -1, 2, 5 would be even.
+  expect whole_steps([("a", [-4.2, -1.4, 1.4, 4.2])]) == [-4, -1, 1, 4]
+  expect whole_steps([("a", [-4.8, -2.4, 0, 2.4, 4.8])]) == [-4, -2, 0, 2, 4]
+}
+
+test "an earlier rank changes its layout to make room for a later one" {
+  expect whole_steps([("a", [0.1, 2.2, 4.3, 6.4]), ("b", [6.4, 8.2, 10])]) == [0, 2, 4, 6, 6, 8, 10]
+  expect whole_steps([("a", [0.1, 2.2, 4.3, 6.4]), ("b", [6.4, 7.7, 9, 10.3, 11.6])])
+    == [1, 3, 5, 7, 7, 8, 9, 10, 11]
+}
+
+test "a rank that plain rounding keeps isn't given up for a longer one" {
+  expect whole_steps([("long", [6.4, 7.7, 9, 10.3, 11.6]), ("short", [0, 3.2, 6.4])])
+    == [6, 8, 9, 10, 12, 0, 3, 6]
+}
+
+test "a file counts from one landmark where two would make it uneven" {
+  grid = grid_of(:high_school, 0.25)
+  set = set_of(["0,10,f", "0,12,f", "0,14,f", "0,16,f", "4,16,", "4,18,"])
+  plan = Plan(grid, set)
+  expect set.marchers.map(
+    marcher => plan.direction(grid, marcher.position).wording(grid.field).deep
+  )
+    == [
+      "10 steps behind the front sideline",
+      "12 steps behind the front sideline",
+      "14 steps behind the front sideline",
+      "16 steps behind the front sideline",
+      "16 steps behind the front sideline",
+      "10.5 steps in front of the front hash",
+    ]
+}
+
+// The model: the marks that the rules allow for a coordinate, in ticks, found by trying them all.
+fn allowed_marks(is_across: Bool, coordinate: Int) -> List<Int> {
+  step = 9_000_000
+  hash = 640 * 400_000
+  var marks = List<Int>()
+  for count in -60..=60 {
+    if is_across or coordinate <= hash { marks.push(count * step) }
+    if not is_across and coordinate > 0 { marks.push(hash + count * step) }
+  }
+
+  marks.filter(mark => (mark - coordinate).abs() < step)
+}
+
+// Whether some mark for each coordinate makes all the ranks even. `chosen` has the marks so far.
+fn is_possible(is_across: Bool, ranks: [List<Int>], chosen: Map<Int, Int>) -> Bool {
+  for rank in ranks {
+    for at, coordinate in rank {
+      if not chosen.has(coordinate) {
+        return allowed_marks(is_across, coordinate).any(mark => {
+          var more = copy chosen
+          more[coordinate] = mark
+          if is_across { more[-coordinate] = -mark }
+          is_possible(is_across, ranks, more)
+        })
+      }
+
+      if at >= 2 and chosen[coordinate] + chosen[rank[at - 2]] != 2 * chosen[rank[at - 1]] {
+        return false
+      }
+    }
+  }
+
+  true
+}
+
+// These are tenths of a step, and are few enough that ranks often share a coordinate.
+type Start = Int where 0 <= it <= 30
+type Gap = Int where 1 <= it <= 12
+type Count = Int where 3 <= it <= 5
+type Run = (Start, Gap, Count)
+
+test "ranks all come out even exactly when a full search says that they can" (
+  is_across: Bool,
+  a: Run,
+  b: Run,
+  c: Run?,
+) {
+  var runs: List<Run> = [a, b], rows = List<Text>()
+  if c is some(third) { runs.push(third) }
+  for name, (start, gap, count) in runs {
+    for at in 0..count {
+      // The runs straddle midfield, or the point halfway between the sideline and the hash.
+      steps = Steps.units((start + at * gap) * 100_000)
+      rows.push(if is_across { "{steps - 2},0,{name}" } else { "0,{steps + 12},{name}" })
+    }
+  }
+
+  set = set_of(rows)
+  sent_to = spots(grid_of(:high_school, 1), set)
+  coordinates = set.ranks.map(rank => {
+    rank.members.map(member => if is_across { member.position.x } else { member.position.y })
+  })
+
+  expect set.ranks.all(rank => unevenness(rank.members.map(member => sent_to[member.index])) == 0)
+    == is_possible(is_across, coordinates, Map())
+}
