@@ -26,12 +26,34 @@ pub fn new_edition(grid: Grid, drill: Drill) -> List<Page> {
     }
   }
 
-  drill.sets.map(set => new_page(grid, set, Plan(grid, set)))
+  claim every at in 1..result.size { keeps_holds(result[at - 1], result[at]) }
+
+  var pages = List<Page>(), plan = Plan()
+  for at, set in drill.sets {
+    invariant pages.size == at
+    invariant every done in 1..at { keeps_holds(pages[done - 1], pages[done]) }
+    invariant if at > 0 {
+      every entry in pages[at - 1].entries {
+        drill.sets[at - 1].marchers.has(entry.marcher)
+          and entry.direction == plan.direction(grid, entry.marcher.position)
+      }
+    }
+
+    before: [Marcher] = if at == 0 { [] } else { drill.sets[at - 1].marchers }
+    plan = plan.next(grid, before, set)
+    pages.push(new_page(grid, set, plan))
+  }
+
+  pages
 }
 
 fn new_page(grid: Grid, set: Formation, plan: Plan) -> Page {
   claim result.entries.map(entry => entry.marcher) == set.marchers
   claim is_accurate(grid, result) and is_symmetric(result)
+  claim every entry in result.entries {
+    set.marchers.has(entry.marcher)
+      and entry.direction == plan.direction(grid, entry.marcher.position)
+  }
 
   Page { set: set.name, entries: set.marchers.map(marcher => new_entry(grid, marcher, plan)) }
 }
@@ -62,6 +84,14 @@ spec fn is_symmetric(page: Page) -> Bool {
           and a.marcher.position.y == b.marcher.position.y {
         a.direction.mirrors(b.direction) and a.spot.x == -b.spot.x and a.spot.y == b.spot.y
       }
+    }
+  }
+}
+
+spec fn keeps_holds(before: Page, after: Page) -> Bool {
+  every a in before.entries {
+    every b in after.entries {
+      if a.marcher == b.marcher { a.direction == b.direction }
     }
   }
 }

@@ -3,7 +3,7 @@
 // A choice belongs to a coordinate and not to a marcher, and both sides of the field share it. So
 // whatever is chosen, mirrored pairs stay mirrored, and rows and columns stay straight.
 import ./direction { Direction }
-import ./drill { Formation }
+import ./drill { Formation, Marcher }
 import ./field { Point }
 import ./rounding { Choice, Grid }
 
@@ -30,10 +30,45 @@ type Choices = Map<Int, Choice>
 
 fn choice_at(choices: Choices, key: Int) -> Choice { choices.get(key) else :nearest }
 
-pub type Plan { across: Choices = Map(), deep: Choices = Map() }
+pub type Plan { across: Choices, deep: Choices }
 
-pub fn Plan.new(grid: Grid, set: Formation) -> Plan {
-  Plan { across: plan_axis(grid, :across, set), deep: plan_axis(grid, :deep, set) }
+// This rounds everything to the nearest mark.
+pub fn Plan.new() -> Plan { Plan { across: Map(), deep: Map() } }
+
+// Plans a set, where self is the plan for the set before it, which had the marchers in `before`.
+pub fn Plan.next(self, grid: Grid, before: [Marcher], set: Formation) -> Plan {
+  // Whoever holds their position keeps their direction.
+  claim every marcher in set.marchers {
+    if before.has(marcher) {
+      result.direction(grid, marcher.position) == @direction(grid, marcher.position)
+    }
+  }
+
+  earlier = Set.of(before)
+  holders = set.marchers.filter(marcher => earlier.has(marcher))
+  Plan {
+    across: plan_axis(grid, :across, set, held_choices(@across, :across, holders)),
+    deep: plan_axis(grid, :deep, set, held_choices(@deep, :deep, holders)),
+  }
+}
+
+fn held_choices(choices: Choices, axis: Axis, holders: [Marcher]) -> Choices {
+  claim every holder in holders {
+    key = axis.key(axis.coordinate(holder.position))
+    result.get(key) == choice_at(choices, key)
+  }
+
+  var held: Choices = Map()
+  for holder in holders {
+    key = axis.key(axis.coordinate(holder.position))
+    held[key] = choice_at(choices, key)
+  }
+
+  held
+}
+
+spec fn includes(choices: Choices, fixed: Choices) -> Bool {
+  every key, choice in fixed { choices.get(key) == choice }
 }
 
 pub fn Plan.direction(self, grid: Grid, position: Point) -> Direction {
@@ -55,13 +90,19 @@ fn agrees(layout: Choices, fixed: Choices) -> Bool {
 }
 
 fn overlaid(take below: Choices, above: Choices) -> Choices {
+  claim every key: Int {
+    result.get(key) == (above.get(key) else (old below).get(key))
+  }
+
   for key, choice in above { below[key] = choice }
   below
 }
 
 // Ranks that share a coordinate may not all be possible. Those that plain rounding keeps even have
 // priority, and then longer ones. A rank is only given up if it can't be had with those before it.
-fn plan_axis(grid: Grid, axis: Axis, set: Formation) -> Choices {
+fn plan_axis(grid: Grid, axis: Axis, set: Formation, held: Choices) -> Choices {
+  claim includes(result, held)
+
   var lines = List<Line>()
   for rank in set.ranks {
     coordinates = rank.members.map(member => axis.coordinate(member.position))
@@ -72,10 +113,10 @@ fn plan_axis(grid: Grid, axis: Axis, set: Formation) -> Choices {
 
   lines.sort_by(line => (not line.is_even_under(Map()), -line.size))
 
-  var choices: Choices = Map(), kept = List<Line>()
+  var choices = copy held, kept = List<Line>()
   for line in take lines {
     kept.push(line)
-    if repaired(kept, choices, Map()) is some(better) { choices = better } else { _ = kept.pop() }
+    if repaired(kept, choices, held) is some(better) { choices = better } else { _ = kept.pop() }
   }
 
   choices
@@ -89,6 +130,8 @@ fn can_become_uneven(coordinates: [Int]) -> Bool {
 // can't be done. It only visits lines that a change upsets, and takes the one with the fewest ways
 // out first, so a dead end shows up before there's much to undo.
 fn repaired(lines: [Line], choices: Choices, fixed: Choices) -> Choices? {
+  claim if includes(choices, fixed) and result is some(found) { includes(found, fixed) }
+
   ways_out = lines
     .filter(line => not line.is_even_under(choices))
     .map(line => line.layouts.filter(layout => agrees(layout, fixed)))

@@ -20,7 +20,7 @@ fn ranks_across(ranks: [(Str, List<Steps>)]) -> Formation {
 }
 
 fn spots(grid: Grid, set: Formation) -> List<Point> {
-  plan = Plan(grid, set)
+  plan = Plan().next(grid, [], set)
   set.marchers.map(marcher => plan.direction(grid, marcher.position).spot(grid.field))
 }
 
@@ -64,7 +64,7 @@ test "a rank that plain rounding keeps isn't given up for a longer one" {
 test "a file counts from one landmark where two would make it uneven" {
   grid = grid_of(:high_school, 0.25)
   set = set_of(["0,10,f", "0,12,f", "0,14,f", "0,16,f", "4,16,", "4,18,"])
-  plan = Plan(grid, set)
+  plan = Plan().next(grid, [], set)
   expect set.marchers.map(
     marcher => plan.direction(grid, marcher.position).wording(grid.field).deep
   )
