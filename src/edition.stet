@@ -1,13 +1,22 @@
 // An edition is every direction in a drill, as one converter words it and as it reads back.
 import ./direction { Direction }
 import ./drill { Drill, Formation, Marcher }
-import ./field { Point, ticks }
+import ./field { Axis, Point, ticks }
 import ./legacy { Wording }
 import ./plan { Plan }
 import ./rounding { Grid }
 
 // `direction` is what the words were read as, and `spot` is where that leads.
 pub data Entry { marcher: Marcher, wording: Wording, direction: Direction, spot: Point }
+
+pub fn Entry.words(self, axis: Axis) -> Str {
+  if axis == :across { @wording.across } else { @wording.deep }
+}
+
+// How far the words leave the marcher from their position, in ticks.
+pub fn Entry.error(self, axis: Axis) -> Int {
+  (@spot.along(axis) - @marcher.position.along(axis)).abs()
+}
 
 // One set's entries, in the order of its marchers.
 pub data Page { set: Text, entries: List<Entry> }

@@ -18,6 +18,13 @@ pub data Point { x: Int, y: Int }
 
 pub fn Point.new(x: Steps, y: Steps) -> Point { Point { x: ticks(x), y: ticks(y) } }
 
+// Side to side, or front to back.
+pub type Axis = across | deep
+
+pub fn Point.along(self, axis: Axis) -> Int {
+  if axis == :across { @x } else { @y }
+}
+
 // The lines that run along the field, from front to back.
 pub table Landmark | words: Str {
   front_sideline   | "front sideline"

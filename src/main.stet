@@ -4,11 +4,13 @@
 import cli
 import io
 import system
+import ./comparison { pairings }
 import ./crowding { crowds }
 import ./drill { Drill }
 import ./edition { Page, new_edition }
 import ./field { Field }
 import ./legacy { Legacy, Level }
+import ./old_edition { old_edition }
 import ./report
 import ./rounding { Fraction, Grid }
 
@@ -21,6 +23,13 @@ data Options {
 
 type Command =
   | sheets(drill: cli.File, Sheets)  // print the new sheets
+  | compare(drill: cli.File)         // show where the old and the new sheets differ
+
+fn Command.drill(self) -> cli.File {
+  match self {
+    :sheets(file, _) | :compare(file) => file
+  }
+}
 
 data Sheets {
   performer: List<Text>,  // print only this performer's
@@ -37,6 +46,7 @@ type Failure { exit_code: u8, message: Text }
 const crowded: u8 = 1
 const bad_input: u8 = 2
 const output_lost: u8 = 3
+const unreadable: u8 = 4
 
 fn read_drill(file: cli.File) -> Drill {
   text = io.read_text(file.path()) catch e {
@@ -54,6 +64,20 @@ fn chosen_performers(drill: Drill, names: [Text]) -> List<Text> {
   }
 
   drill.performers.filter(performer => names.is_empty() or names.has(performer))
+}
+
+fn old_pages(level: Level, grid: Grid, drill: Drill) -> List<Page> {
+  old_edition(level, grid, drill) catch e {
+    words = "{e.wording.across}; {e.wording.deep}"
+    fail Failure { exit_code: unreadable, message: "can't read the older module's words: {words}" }
+  }
+}
+
+fn output_of(options: Options, grid: Grid, drill: Drill, pages: [Page]) -> Text {
+  match options.command {
+    :sheets(_, sheets) => report.sheets(pages, chosen_performers(drill, sheets.performer))
+    :compare(_) => report.comparison(pairings(old_pages(options.field, grid, drill), pages))
+  }
 }
 
 // Returns whether there were any.
@@ -74,15 +98,14 @@ fn run(options: Options) -> u8 {
   claim before io.with_stdout(_) { warn_of_crowds returned _ }
   claim if succeeds { warn_of_crowds returned _ }
 
-  :sheets(file, sheets) = options.command
-  drill = read_drill(file)
+  drill = read_drill(options.command.drill())
   grid = Grid {
     field: Field { dimensions: Legacy.dimensions(options.field) },
     fraction: options.fraction,
   }
 
   pages = new_edition(grid, drill)
-  output = report.sheets(pages, chosen_performers(drill, sheets.performer))
+  output = output_of(options, grid, drill, pages)
   is_crowded = warn_of_crowds(grid.fraction, pages)
   io.with_stdout(add => add(output)) catch e {
     fail Failure { exit_code: output_lost, message: "the output is incomplete: {e}" }

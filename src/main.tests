@@ -63,3 +63,21 @@ test "marchers on one spot are reported, whoever's sheet is printed" with scenar
     expect outcome.stderr == "coords: on one spot in set 2: A, B\n"
   })
 }
+
+// The old sheets send B to side 1, split C from D, and have other words for E's spot.
+const faults = "1,A,-2,0\n1,B,2,0\n1,C,-10.125,0\n1,D,10.125,0\n1,E,12,0\n2,B,3,0\n2,A,0,0"
+
+test "the comparison shows what moves, and how far off each sheet is" with scenarios {
+  comparison = """
+    Set  Performer  Old sheet                       Off by  New sheet                          Off by
+    1    B          Side 1: 2 steps outside the 50   4.000  Side 2: 2 steps outside the 50      0.000
+    1    C          Side 1: 2 steps outside the 45   0.125  Side 1: 2.25 steps outside the 45   0.125
+    2    B          Side 1: 3 steps outside the 50   6.000  Side 2: 3 steps outside the 50      0.000
+
+    Directions: 7. Moved: 3. Only reworded: 1.
+
+    """
+  with_drill(faults, () => {
+    expect run_command("compare d.csv") == CommandResult { stdout: comparison }
+  })
+}

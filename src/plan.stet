@@ -4,22 +4,16 @@
 // whatever is chosen, mirrored pairs stay mirrored, and rows and columns stay straight.
 import ./direction { Direction }
 import ./drill { Formation, Marcher }
-import ./field { Point }
+import ./field { Axis, Point }
 import ./rounding { Choice, Grid }
 
-type Axis = across | deep
-
-fn Axis.coordinate(self, point: Point) -> Int {
-  if self == :across { point.x } else { point.y }
-}
-
-fn Axis.key(self, coordinate: Int) -> Int {
-  if self == :across { coordinate.abs() } else { coordinate }
+fn key_of(axis: Axis, coordinate: Int) -> Int {
+  if axis == :across { coordinate.abs() } else { coordinate }
 }
 
 // The coordinate that a marcher is sent to.
-fn Axis.mark(self, grid: Grid, coordinate: Int, choice: Choice) -> Int {
-  match self {
+fn mark_of(grid: Grid, axis: Axis, coordinate: Int, choice: Choice) -> Int {
+  match axis {
     :across => grid.across(coordinate, choice).x(grid.field)
     :deep => grid.deep(coordinate, choice).y(grid.field)
   }
@@ -54,13 +48,13 @@ pub fn Plan.next(self, grid: Grid, before: [Marcher], set: Formation) -> Plan {
 
 fn held_choices(choices: Choices, axis: Axis, holders: [Marcher]) -> Choices {
   claim every holder in holders {
-    key = axis.key(axis.coordinate(holder.position))
+    key = key_of(axis, holder.position.along(axis))
     result.get(key) == choice_at(choices, key)
   }
 
   var held: Choices = Map()
   for holder in holders {
-    key = axis.key(axis.coordinate(holder.position))
+    key = key_of(axis, holder.position.along(axis))
     held[key] = choice_at(choices, key)
   }
 
@@ -73,8 +67,8 @@ spec fn includes(choices: Choices, fixed: Choices) -> Bool {
 
 pub fn Plan.direction(self, grid: Grid, position: Point) -> Direction {
   Direction {
-    across: grid.across(position.x, choice_at(@across, Axis.across.key(position.x))),
-    deep: grid.deep(position.y, choice_at(@deep, Axis.deep.key(position.y))),
+    across: grid.across(position.x, choice_at(@across, key_of(:across, position.x))),
+    deep: grid.deep(position.y, choice_at(@deep, key_of(:deep, position.y))),
   }
 }
 
@@ -105,7 +99,7 @@ fn plan_axis(grid: Grid, axis: Axis, set: Formation, held: Choices) -> Choices {
 
   var lines = List<Line>()
   for rank in set.ranks {
-    coordinates = rank.members.map(member => axis.coordinate(member.position))
+    coordinates = rank.members.map(member => member.position.along(axis))
     if rank.is_even() and can_become_uneven(coordinates) {
       lines.push(Line { layouts: even_layouts(grid, axis, coordinates), size: coordinates.size })
     }
@@ -154,8 +148,8 @@ fn even_layouts(grid: Grid, axis: Axis, coordinates: [Int]) -> List<Choices> {
   var layouts = List<Choices>()
   for first in Choice.all {
     for second in Choice.all {
-      start = axis.mark(grid, coordinates[0], first)
-      gap = axis.mark(grid, coordinates[1], second) - start
+      start = mark_of(grid, axis, coordinates[0], first)
+      gap = mark_of(grid, axis, coordinates[1], second) - start
       if layout_from(grid, axis, coordinates, start, gap) is some(layout) {
         layouts.push_unique(layout)
       }
@@ -165,7 +159,7 @@ fn even_layouts(grid: Grid, axis: Axis, coordinates: [Int]) -> List<Choices> {
   layouts.sorted_by(
     layout => (
       layout.count((_, choice) => choice.is_far_landmark),
-      layout.map((key, choice) => (axis.mark(grid, key, choice) - key).abs()).sum(),
+      layout.map((key, choice) => (mark_of(grid, axis, key, choice) - key).abs()).sum(),
     )
   )
 }
@@ -175,11 +169,12 @@ fn even_layouts(grid: Grid, axis: Axis, coordinates: [Int]) -> List<Choices> {
 fn layout_from(grid: Grid, axis: Axis, coordinates: [Int], start: Int, gap: Int) -> Choices? {
   var layout: Choices = Map()
   for at, coordinate in coordinates {
-    choice =
-      try Choice.all.first_where(choice => axis.mark(grid, coordinate, choice) == start + at * gap)
+    choice = try Choice.all.first_where(
+      choice => mark_of(grid, axis, coordinate, choice) == start + at * gap
+    )
 
     // A rank that crosses midfield can have both halves of a mirrored pair.
-    if layout.get_or_insert(axis.key(coordinate), choice) != choice { return none }
+    if layout.get_or_insert(key_of(axis, coordinate), choice) != choice { return none }
   }
 
   layout

@@ -1,6 +1,8 @@
 // The text that the commands print.
 import unicode
+import ./comparison { Pairing }
 import ./edition { Page }
+import ./field { Axis, ticks_per_step }
 
 // A sheet for each of the performers, with a line for each set that they're in.
 pub fn sheets(pages: [Page], performers: [Text]) -> Text {
@@ -17,4 +19,39 @@ pub fn sheets(pages: [Page], performers: [Text]) -> Text {
   tables
     .map((performer, rows) => "Performer {performer}\n{unicode.format_table(rows, [])}")
     .join("\n")
+}
+
+// A line for each half of a direction that leads somewhere else on the new sheet.
+pub fn comparison(pairings: [Pairing]) -> Text {
+  var rows: List<List<Text>> = [["Set", "Performer", "Old sheet", "Off by", "New sheet", "Off by"]]
+  for pairing in pairings {
+    Pairing { set, older, newer } = pairing
+    for axis in Axis.all {
+      if older.spot.along(axis) != newer.spot.along(axis) {
+        rows.push([
+          set,
+          newer.marcher.performer,
+          older.words(axis),
+          steps_text(older.error(axis)),
+          newer.words(axis),
+          steps_text(newer.error(axis)),
+        ])
+      }
+    }
+  }
+
+  changed = pairings.count(pairing => pairing.is_change())
+  reworded = pairings.count(pairing => {
+    not pairing.is_change() and pairing.older.wording != pairing.newer.wording
+  })
+
+  totals = "Directions: {pairings.size}. Moved: {changed}. Only reworded: {reworded}.\n"
+  if changed == 0 { return totals }
+  "{unicode.format_table(rows, [:left, :left, :left, :right, :left, :right])}\n{totals}"
+}
+
+type ShownSteps = Decimal(3)
+
+fn steps_text(length: Int) -> Text {
+  (ShownSteps.from_ratio(length, ticks_per_step, :half_up) else panic("a length fits")).text()
 }
