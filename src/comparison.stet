@@ -11,6 +11,14 @@ pub fn pairings(older: [Page], newer: [Page]) -> List<Pairing> {
   require older.size == newer.size
   require every at, page in newer { older[at].entries.size == page.entries.size }
 
+  claim every at, page in newer {
+    every index, entry in page.entries {
+      any pairing in result {
+        pairing.older == older[at].entries[index] and pairing.newer == entry
+      }
+    }
+  }
+
   var all = List<Pairing>()
   for at, page in newer {
     for index, entry in page.entries {
@@ -19,4 +27,27 @@ pub fn pairings(older: [Page], newer: [Page]) -> List<Pairing> {
   }
 
   all
+}
+
+// Returns those of the performers whose old sheet has to be replaced.
+pub fn needing_reprints(performers: [Text], pairings: [Pairing]) -> List<Text> {
+  // Whoever keeps their old sheet is sent where the new one would send them.
+  claim every pairing in pairings {
+    performer = pairing.newer.marcher.performer
+    if performers.has(performer) and not result.has(performer) {
+      pairing.older.spot == pairing.newer.spot
+    }
+  }
+
+  // No sheet is reprinted for nothing.
+  claim every performer in result {
+    any pairing in pairings {
+      pairing.newer.marcher.performer == performer and pairing.older.spot != pairing.newer.spot
+    }
+  }
+
+  moved = Set.of(
+    pairings.filter(pairing => pairing.is_change()).map(pairing => pairing.newer.marcher.performer)
+  )
+  performers.filter(performer => moved.has(performer))
 }

@@ -4,7 +4,7 @@ import ./drill { Drill, Formation, Marcher }
 import ./field { Axis, Point, ticks }
 import ./legacy { Wording }
 import ./plan { Plan }
-import ./rounding { Grid }
+import ./rounding { Fraction, Grid }
 
 // `direction` is what the words were read as, and `spot` is where that leads.
 pub data Entry { marcher: Marcher, wording: Wording, direction: Direction, spot: Point }
@@ -16,6 +16,10 @@ pub fn Entry.words(self, axis: Axis) -> Str {
 // How far the words leave the marcher from their position, in ticks.
 pub fn Entry.error(self, axis: Axis) -> Int {
   (@spot.along(axis) - @marcher.position.along(axis)).abs()
+}
+
+pub fn Entry.is_wrong(self, fraction: Fraction) -> Bool {
+  Axis.all.any(axis => not fraction.covers(@spot.along(axis), @marcher.position.along(axis)))
 }
 
 // One set's entries, in the order of its marchers.

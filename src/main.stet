@@ -4,7 +4,7 @@
 import cli
 import io
 import system
-import ./comparison { pairings }
+import ./comparison { needing_reprints, pairings }
 import ./crowding { crowds }
 import ./drill { Drill }
 import ./edition { Page, new_edition }
@@ -24,15 +24,17 @@ data Options {
 type Command =
   | sheets(drill: cli.File, Sheets)  // print the new sheets
   | compare(drill: cli.File)         // show where the old and the new sheets differ
+  | reprints(drill: cli.File)        // list who needs a new sheet
 
 fn Command.drill(self) -> cli.File {
   match self {
-    :sheets(file, _) | :compare(file) => file
+    :sheets(file, _) | :compare(file) | :reprints(file) => file
   }
 }
 
 data Sheets {
   performer: List<Text>,  // print only this performer's
+  reprints: Bool,         // print only those that replace an old sheet
 }
 
 Options is cli.Cli {
@@ -75,7 +77,19 @@ fn old_pages(level: Level, grid: Grid, drill: Drill) -> List<Page> {
 
 fn output_of(options: Options, grid: Grid, drill: Drill, pages: [Page]) -> Text {
   match options.command {
-    :sheets(_, sheets) => report.sheets(pages, chosen_performers(drill, sheets.performer))
+    :sheets(_, sheets) => {
+      var performers = chosen_performers(drill, sheets.performer)
+      if sheets.reprints {
+        performers =
+          needing_reprints(performers, pairings(old_pages(options.field, grid, drill), pages))
+      }
+
+      report.sheets(pages, performers)
+    }
+    :reprints(_) => {
+      older = old_pages(options.field, grid, drill)
+      report.reprints(grid.fraction, drill.performers, pairings(older, pages))
+    }
     :compare(_) => report.comparison(pairings(old_pages(options.field, grid, drill), pages))
   }
 }

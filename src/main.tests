@@ -81,3 +81,27 @@ test "the comparison shows what moves, and how far off each sheet is" with scena
     expect run_command("compare d.csv") == CommandResult { stdout: comparison }
   })
 }
+
+test "a sheet is reprinted if it leads elsewhere, and not if it's only reworded" with scenarios {
+  list = """
+    Performer  Wrong in sets  Adjusted in sets
+    B          1, 2           -
+    C          -              1
+
+    Reprints: 2 of 5.
+
+    """
+  with_drill(faults, () => {
+    expect run_command("reprints d.csv") == CommandResult { stdout: list }
+    expect run_command("sheets d.csv --reprints")
+      == run_command("sheets d.csv --performer B --performer C")
+  })
+}
+
+test "sheets that agree leave nothing to list" with scenarios {
+  with_drill("1,A,-16,0\n1,B,16,0", () => {
+    expect run_command("compare d.csv").stdout == "Directions: 2. Moved: 0. Only reworded: 0.\n"
+    expect run_command("reprints d.csv").stdout == "Reprints: 0 of 2.\n"
+    expect run_command("sheets d.csv --reprints") == CommandResult {}
+  })
+}

@@ -1,8 +1,9 @@
 // The text that the commands print.
 import unicode
-import ./comparison { Pairing }
+import ./comparison { Pairing, needing_reprints }
 import ./edition { Page }
 import ./field { Axis, ticks_per_step }
+import ./rounding { Fraction }
 
 // A sheet for each of the performers, with a line for each set that they're in.
 pub fn sheets(pages: [Page], performers: [Text]) -> Text {
@@ -48,6 +49,29 @@ pub fn comparison(pairings: [Pairing]) -> Text {
   totals = "Directions: {pairings.size}. Moved: {changed}. Only reworded: {reworded}.\n"
   if changed == 0 { return totals }
   "{unicode.format_table(rows, [:left, :left, :left, :right, :left, :right])}\n{totals}"
+}
+
+// Who needs a new sheet, with the sets in which the old one is wrong or just rounds another way.
+pub fn reprints(fraction: Fraction, performers: [Text], pairings: [Pairing]) -> Text {
+  listed = needing_reprints(performers, pairings)
+  total = "Reprints: {listed.size} of {performers.size}.\n"
+  if listed.is_empty() { return total }
+
+  changes = pairings
+    .filter(pairing => pairing.is_change())
+    .group_by(pairing => pairing.newer.marcher.performer)
+  var rows: List<List<Text>> = [["Performer", "Wrong in sets", "Adjusted in sets"]]
+  for performer in listed {
+    wrong = changes[performer].filter(change => change.older.is_wrong(fraction))
+    adjusted = changes[performer].filter(change => not change.older.is_wrong(fraction))
+    rows.push([performer, set_names(wrong), set_names(adjusted)])
+  }
+
+  "{unicode.format_table(rows, [])}\n{total}"
+}
+
+fn set_names(pairings: [Pairing]) -> Text {
+  if pairings.is_empty() { "-" } else { pairings.map(pairing => pairing.set).join(", ") }
 }
 
 type ShownSteps = Decimal(3)
