@@ -24,11 +24,12 @@ data Options {
 type Command =
   | sheets(drill: cli.File, Sheets)  // print the new sheets
   | compare(drill: cli.File)         // show where the old and the new sheets differ
+  | distortion(drill: cli.File)      // measure how far both stray from the drill
   | reprints(drill: cli.File)        // list who needs a new sheet
 
 fn Command.drill(self) -> cli.File {
   match self {
-    :sheets(file, _) | :compare(file) | :reprints(file) => file
+    :sheets(file, _) | :compare(file) | :distortion(file) | :reprints(file) => file
   }
 }
 
@@ -75,22 +76,21 @@ fn old_pages(level: Level, grid: Grid, drill: Drill) -> List<Page> {
   }
 }
 
-fn output_of(options: Options, grid: Grid, drill: Drill, pages: [Page]) -> Text {
-  match options.command {
-    :sheets(_, sheets) => {
-      var performers = chosen_performers(drill, sheets.performer)
-      if sheets.reprints {
-        performers =
-          needing_reprints(performers, pairings(old_pages(options.field, grid, drill), pages))
-      }
+fn output_of(options: Options, grid: Grid, drill: Drill, newer: [Page]) -> Text {
+  // A full run of sheets is the one report that has no use for the old directions.
+  if options.command is :sheets(_, sheets) and not sheets.reprints {
+    return report.sheets(newer, chosen_performers(drill, sheets.performer))
+  }
 
-      report.sheets(pages, performers)
+  older = old_pages(options.field, grid, drill)
+  match options.command {
+    :sheets(_, reprinting) => {
+      chosen = chosen_performers(drill, reprinting.performer)
+      report.sheets(newer, needing_reprints(chosen, pairings(older, newer)))
     }
-    :reprints(_) => {
-      older = old_pages(options.field, grid, drill)
-      report.reprints(grid.fraction, drill.performers, pairings(older, pages))
-    }
-    :compare(_) => report.comparison(pairings(old_pages(options.field, grid, drill), pages))
+    :compare(_) => report.comparison(pairings(older, newer))
+    :distortion(_) => report.distortion(grid.fraction, drill, older, newer)
+    :reprints(_) => report.reprints(grid.fraction, drill.performers, pairings(older, newer))
   }
 }
 

@@ -1,12 +1,12 @@
 // These tests run the real main and the real C code on a simulated machine.
 import server/scenarios { CommandResult, run_command }
 
-const header = "set,performer,x,y\n"
-
 // Runs a test's commands on a machine that has this drill in the file d.csv.
-fn with_drill(rows: Str, scene: fn()) {
-  scenarios.run(main, autostart: false, files: [("d.csv", "{header}{rows}")], scene)
+fn with_file(text: Str, scene: fn()) {
+  scenarios.run(main, autostart: false, files: [("d.csv", text)], scene)
 }
+
+fn with_drill(rows: Str, scene: fn()) { with_file("set,performer,x,y\n{rows}", scene) }
 
 fn refusal(message: Str) -> CommandResult {
   CommandResult { exit_code: 2, stderr: "coords: {message}\n" }
@@ -103,5 +103,51 @@ test "sheets that agree leave nothing to list" with scenarios {
     expect run_command("compare d.csv").stdout == "Directions: 2. Moved: 0. Only reworded: 0.\n"
     expect run_command("reprints d.csv").stdout == "Reprints: 0 of 2.\n"
     expect run_command("sheets d.csv --reprints") == CommandResult {}
+  })
+}
+
+test "distortion is measured on both editions" with scenarios {
+  drill = """
+    set,performer,x,y,rank
+    1,A,-2,0.2,
+    1,B,2,0.2,
+    1,C,11.4,0,saved
+    1,D,13.5,0,saved
+    1,E,15.6,0,saved
+    1,F,17.7,0,saved
+    2,A,20,0,lost
+    2,B,22.5,0,lost
+    2,C,25,0,lost
+    2,D,40,0,arc
+    2,E,42,1,arc
+    2,F,44,0,arc
+    """
+  measured = """
+    Rounded to 1 step                     Old      New
+    Worst error, side to side           4.000    0.600
+    Worst error, front to back          0.200    0.200
+    Mean error, side to side            0.508    0.192
+    Mean error, front to back           0.033    0.033
+    Wrong directions                  1 of 12  0 of 12
+    Mirrored pairs split               1 of 1   0 of 1
+    Even ranks made uneven             2 of 2   1 of 2
+    Spots with more than one marcher        1        0
+
+    Set  Uneven rank  Drill    Old    New
+    1    saved         even  1.000   even
+    2    lost          even  1.000  1.000
+    2    arc          2.000  2.000  2.000
+
+    """
+  with_file(drill, () => {
+    expect run_command("distortion d.csv --fraction 1") == CommandResult { stdout: measured }
+  })
+}
+
+test "every command reports marchers on one spot" with scenarios {
+  command = each("sheets", "sheets --reprints", "compare", "distortion", "reprints")
+  with_drill("1,A,-0.1,0\n1,B,0.1,0", () => {
+    outcome = run_command("{command} d.csv")
+    expect outcome.exit_code == 1 and outcome.stderr == "coords: on one spot in set 1: A, B\n"
   })
 }

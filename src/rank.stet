@@ -24,9 +24,9 @@ pub fn Rank.new(name: Str, members: [Member]) -> Rank {
 const drill_slack: Steps = 0.02
 
 // Whether the drill means the rank to be straight and evenly spaced.
-pub fn Rank.is_even(self) -> Bool {
-  unevenness(@members.map(member => member.position)) <= ticks(drill_slack)
-}
+pub fn Rank.is_even(self) -> Bool { @unevenness() <= ticks(drill_slack) }
+
+pub fn Rank.unevenness(self) -> Int { unevenness(@members.map(member => member.position)) }
 
 // How much the largest gap between neighbors exceeds the smallest, on the axis where that's worse.
 pub fn unevenness(points: [Point]) -> Int {

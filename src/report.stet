@@ -1,6 +1,8 @@
 // The text that the commands print.
 import unicode
 import ./comparison { Pairing, needing_reprints }
+import ./distortion { Distortion, unevenness_on }
+import ./drill { Drill }
 import ./edition { Page }
 import ./field { Axis, ticks_per_step }
 import ./rounding { Fraction }
@@ -72,6 +74,53 @@ pub fn reprints(fraction: Fraction, performers: [Text], pairings: [Pairing]) -> 
 
 fn set_names(pairings: [Pairing]) -> Text {
   if pairings.is_empty() { "-" } else { pairings.map(pairing => pairing.set).join(", ") }
+}
+
+pub fn distortion(fraction: Fraction, drill: Drill, older: [Page], newer: [Page]) -> Text {
+  old_measures = measures(Distortion.of(fraction, drill, older))
+  new_measures = measures(Distortion.of(fraction, drill, newer))
+  var rows: List<List<Text>> = [["Rounded to {fraction} step", "Old", "New"]]
+  for at, (title, value) in old_measures { rows.push([title, value, new_measures[at].1]) }
+  unicode.format_table(rows, [:left, :right, :right]) + uneven_ranks(drill, older, newer)
+}
+
+fn measures(distortion: Distortion) -> List<(Text, Text)> {
+  [
+    ("Worst error, side to side", steps_text(distortion.across.worst)),
+    ("Worst error, front to back", steps_text(distortion.deep.worst)),
+    ("Mean error, side to side", steps_text(distortion.across.mean)),
+    ("Mean error, front to back", steps_text(distortion.deep.mean)),
+    ("Wrong directions", "{distortion.wrong_directions}"),
+    ("Mirrored pairs split", "{distortion.split_pairs}"),
+    ("Even ranks made uneven", "{distortion.uneven_ranks}"),
+    ("Spots with more than one marcher", "{distortion.crowded_spots}"),
+  ]
+}
+
+// Each rank that's uneven anywhere, with how much its gaps differ.
+fn uneven_ranks(drill: Drill, older: [Page], newer: [Page]) -> Text {
+  var rows: List<List<Text>> = [["Set", "Uneven rank", "Drill", "Old", "New"]]
+  for at, set in drill.sets {
+    for rank in set.ranks {
+      lengths = [
+        if rank.is_even() { 0 } else { rank.unevenness() },
+        unevenness_on(older[at], rank),
+        unevenness_on(newer[at], rank),
+      ]
+
+      if lengths.any(length => length > 0) {
+        var row: List<Text> = [set.name, rank.name]
+        for length in lengths {
+          row.push(if length == 0 { "even" } else { steps_text(length) })
+        }
+
+        rows.push(row)
+      }
+    }
+  }
+
+  if rows.size == 1 { return "" }
+  "\n{unicode.format_table(rows, [:left, :left, :right, :right, :right])}"
 }
 
 type ShownSteps = Decimal(3)

@@ -1,0 +1,70 @@
+// Measures how far an edition's read-back spots stray from the drill.
+import ./crowding { crowds }
+import ./drill { Drill }
+import ./edition { Entry, Page }
+import ./field { Axis, Point }
+import ./rank { Rank, unevenness }
+import ./rounding { Fraction }
+
+pub data Errors { worst: Int, mean: Int }  // In ticks.
+
+pub data Tally { count: Int = 0, out_of: Int = 0 }
+
+fn Tally.add(edit self, is_counted: Bool) {
+  @out_of += 1
+  if is_counted { @count += 1 }
+}
+
+pub Tally is Shown {
+  fn text(self) -> Text { "{@count} of {@out_of}" }
+}
+
+pub data Distortion {
+  across: Errors,
+  deep: Errors,
+  wrong_directions: Tally,
+  split_pairs: Tally,
+  uneven_ranks: Tally,  // Out of those that are even in the drill.
+  crowded_spots: Int,
+}
+
+// `pages` is an edition of the drill, which has at least one position.
+pub fn Distortion.of(fraction: Fraction, drill: Drill, pages: [Page]) -> Distortion {
+  var wrong_directions = Tally {}, split_pairs = Tally {}, uneven_ranks = Tally {}
+  for at, page in pages {
+    for entry in page.entries { wrong_directions.add(entry.is_wrong(fraction)) }
+    for (one, two) in mirrored_spots(page.entries) { split_pairs.add(one != mirrored(two)) }
+    for rank in drill.sets[at].ranks {
+      if rank.is_even() { uneven_ranks.add(unevenness_on(page, rank) > 0) }
+    }
+  }
+
+  Distortion {
+    across: errors_along(:across, pages),
+    deep: errors_along(:deep, pages),
+    wrong_directions,
+    split_pairs,
+    uneven_ranks,
+    crowded_spots: pages.sum(page => crowds(fraction, page).size),
+  }
+}
+
+pub fn unevenness_on(page: Page, rank: Rank) -> Int {
+  unevenness(rank.members.map(member => page.entries[member.index].spot))
+}
+
+fn errors_along(axis: Axis, pages: [Page]) -> Errors {
+  errors = pages.flat_map(page => page.entries.map(entry => entry.error(axis)))
+  worst = errors.max() else panic("a drill has a position")
+  Errors { worst, mean: errors.sum() / errors.size }
+}
+
+fn mirrored(point: Point) -> Point { Point { x: -point.x, y: point.y } }
+
+// Where each mirrored pair of positions is sent: side 1's spot, and then side 2's.
+fn mirrored_spots(entries: [Entry]) -> List<(Point, Point)> {
+  spots = Map.of(entries, entry => (entry.marcher.position, entry.spot))
+  spots.filter_map((position, spot) => {
+    if position.x < 0 { (spot, try spots.get(mirrored(position))) } else { none }
+  })
+}
