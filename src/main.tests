@@ -151,3 +151,16 @@ test "every command reports marchers on one spot" with scenarios {
     expect outcome.exit_code == 1 and outcome.stderr == "coords: on one spot in set 1: A, B\n"
   })
 }
+
+test "a damaged drill is converted or refused, without a crash" (position: u16, new_byte: u8?)
+    with scenarios {
+  var drill =
+    copy "set,performer,x,y,rank\n1,A,1.4,9,r;s\n1,B,3.5,9,r\n1,C,5.6,9,r\n2,A,1.4,9,".bytes
+  index = Int(position) % drill.size
+  if new_byte is some(byte) { drill[index] = byte } else { drill.truncate(index) }
+  with_file("", () => {
+    scenarios.write_file("d.csv", drill)
+    outcome = run_command("distortion d.csv")
+    expect if outcome.stdout.is_empty() { outcome.exit_code == 2 } else { outcome.exit_code <= 1 }
+  })
+}

@@ -1,3 +1,5 @@
+import ./edition { new_edition }
+import ./field { Steps }
 import ./helpers { drill_of, grid_of }
 
 test "words that can't be read back are a failure" {
@@ -10,4 +12,20 @@ test "the longest directions fit the older module's buffers" {
   x = each("-9999.999999", "9999.999999")
   pages = old_edition(:college, grid_of(:college, 0.000001), drill_of("1,A,{x},-9999.999999"))
   expect pages[0].entries[0].spot == pages[0].entries[0].marcher.position
+}
+
+type Coordinate = Steps where -10_000 <= it <= 10_000
+type Power = Int where 0 <= it <= 6
+
+test "both editions can be read back at any position and fraction" (
+  level: Level,
+  twos: Power,
+  fives: Power,
+  x: Coordinate,
+  y: Coordinate,
+) {
+  grid = grid_of(level, Steps.units(Int(2).pow(twos) * Int(5).pow(fives)))
+  drill = drill_of("1,A,{x},{y}")
+  expect not new_edition(grid, drill)[0].entries[0].is_wrong(grid.fraction)
+  expect not old_edition(level, grid, drill)[0].entries[0].is_wrong(grid.fraction) or 0 < x < 4
 }

@@ -1,0 +1,105 @@
+#!/usr/bin/env python3
+"""Runs every command on a show for a very large band, and checks the printed sheets with a reader
+and a field of its own, which share nothing with the program's."""
+import os
+import random
+import re
+import subprocess
+from collections import defaultdict
+from fractions import Fraction
+
+PERFORMERS, SETS = 500, 100
+HASH_INCHES = {"high-school": 640, "college": 720, "pro": 849}
+
+
+def make_show():
+    """Returns {(set, performer): (x, y, rank)}, with x and y in hundredths of a step."""
+    rng, show = random.Random(1), {}
+    for number in range(1, SETS + 1):
+        for first in range(0, PERFORMERS, 20):  # A rank of ten, and its mirror image.
+            holds = number > 1 and rng.random() < 0.2
+            x, y = rng.randint(-500, 9000), rng.randint(-500, 9000)
+            dx, dy = rng.choice([0, 200, rng.randint(-300, 300)]), rng.randint(-300, 300)
+            for at in range(20):
+                side, place = (1, at) if at < 10 else (-1, at - 10)
+                moved = (side * (x + place * dx), y + place * dy, f"r{first + at - place}")
+                performer = f"P{first + at}"
+                show[number, performer] = show[number - 1, performer] if holds else moved
+    return show
+
+
+def run(*arguments):
+    done = subprocess.run([os.environ["PROGRAM"], *arguments], capture_output=True, text=True)
+    assert done.returncode == (1 if done.stderr else 0), done.stderr[-500:]
+    return done
+
+
+def distance(words, negative):
+    if words == "on":
+        return 0
+    number, _, way = words.split(" ", 2)
+    return Fraction(number) * (-1 if way == negative else 1)
+
+
+def read_sheets(text, level):
+    """Returns {(set, performer): (x, y, the words without their side)}, in steps."""
+    depth, inset = Fraction(1920 * 2, 45), Fraction(HASH_INCHES[level] * 2, 45)
+    landmarks = {"front sideline": 0, "front hash": inset, "back hash": depth - inset,
+                 "back sideline": depth}
+    spots = {}
+    for line in text.splitlines():
+        if line.startswith("Performer "):
+            performer = line.split()[1]
+        elif line[:1].isdigit():
+            number, across, deep = re.split("  +", line)
+            x = 0
+            if across != "on the 50":
+                side, words, yards = re.fullmatch("Side ([12]): (.*) the (.*)", across).groups()
+                line_x = (50 - (0 if yards == "goal line" else int(yards))) * Fraction(8, 5)
+                x = (line_x + distance(words, "inside")) * (-1 if side == "1" else 1)
+            words, landmark = deep.split(" the ")
+            y = landmarks[landmark] + distance(words, "in front of")
+            spots[int(number), performer] = (x, y, (across.split(": ")[-1], deep))
+    return spots
+
+
+def check(show, level, fraction):
+    options = ["show.csv", "--field", level, "--fraction", fraction]
+    sheets = run("sheets", *options)
+    spots = read_sheets(sheets.stdout, level)
+    assert spots.keys() == show.keys()
+
+    reported = {(int(number), performer)
+                for number, crowd in re.findall(r"on one spot in set (\d+): (.*)", sheets.stderr)
+                for performer in crowd.split(", ")}
+    by_position, by_spot, limit = {}, defaultdict(list), Fraction(fraction)
+    for (number, performer), (x, y, _) in show.items():
+        spot_x, spot_y, words = spots[number, performer]
+        assert abs(spot_x - Fraction(x, 100)) < limit and abs(spot_y - Fraction(y, 100)) < limit
+        mirror_image = (abs(spot_x), words)
+        assert by_position.setdefault((number, abs(x), y), mirror_image) == mirror_image
+        assert spot_x * x >= 0
+        if show.get((number - 1, performer)) == show[number, performer]:
+            assert spots[number - 1, performer] == spots[number, performer]
+        by_spot[number, spot_x, spot_y].append((number, performer))
+
+    crowded = {marcher for crowd in by_spot.values() if len(crowd) > 1 for marcher in crowd}
+    assert crowded and crowded <= reported
+
+    # The older module sends these performers to the wrong side.
+    misled = {performer for (_, performer), (x, _, _) in show.items() if 100 <= x < 400}
+    listed = {line.split(" ")[0] for line in run("reprints", *options).stdout.splitlines()}
+    assert misled and misled <= listed
+    assert f"Directions: {len(show)}." in run("compare", *options).stdout
+    assert re.search(f"Wrong directions .* 0 of {len(show)}\n", run("distortion", *options).stdout)
+
+
+show = make_show()
+with open("show.csv", "w") as file:
+    file.write("set,performer,x,y,rank\n")
+    for (number, performer), (x, y, rank) in show.items():
+        file.write(f"{number},{performer},{x / 100:.2f},{y / 100:.2f},{rank}\n")
+
+check(show, "high-school", "1/4")
+check(show, "college", "1")
+check(show, "pro", "1/10")
