@@ -13,3 +13,16 @@
 5. An evenly spaced rank stays evenly spaced where the other rules allow it, and the director can see where they didn't.
 6. If I hold my position from one set to the next, my sheet doesn't tell me to move.
 7. If my old sheet sends me anywhere but where the new one does, I'm on the reprint list.
+
+## Other rules
+- Two marchers are on one spot if their directions lead to less than the fraction apart on both axes. Spots that are counted from different landmarks can be an inch apart without being equal.
+- Only the new sheets' shared spots get a warning. The old sheets' are counted by `distortion`.
+- A rank is even in the drill if its gaps differ by at most 0.02 step on each axis, which allows for a drill written to two places. On a sheet, its gaps have to be equal.
+- Each axis is evened separately, so a diagonal may be even on one and not the other.
+- When ranks can't all be even, those that plain rounding keeps even come first, then longer ones, then the file's order. Holds and mirrored pairs come before any rank.
+- In a set, everyone at the same distance from midfield is rounded alike, and so is everyone at the same depth. So evening a rank can adjust a marcher who isn't in it.
+- Halfway between two marks, a marcher goes outward or back. Halfway between two lines, they count from the one toward midfield or the front.
+- Positions may be off the field, up to 10,000 steps on each axis. They count from the goal line or the sideline.
+- A fraction has to be an exact decimal of up to six places, so 1/3 is refused.
+- Sets and performers are in the order in which the file first names them. A performer who's missing from a set has no line for it, and one who's in a set twice is refused.
+- The older module's faults stay as they are, since it stands for the sheets that the band already has.
