@@ -19,6 +19,14 @@ pub fn pairings(older: [Page], newer: [Page]) -> List<Pairing> {
     }
   }
 
+  claim every pairing in result {
+    any at, page in newer {
+      any index, entry in page.entries {
+        pairing.older == older[at].entries[index] and pairing.newer == entry
+      }
+    }
+  }
+
   var all = List<Pairing>()
   for at, page in newer {
     for index, entry in page.entries {

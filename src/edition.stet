@@ -4,7 +4,7 @@ import ./drill { Drill, Formation, Marcher }
 import ./field { Axis, Point, ticks }
 import ./legacy { Wording }
 import ./plan { Plan }
-import ./rounding { Fraction, Grid }
+import ./rounding { Fraction, Grid, has_no_landmark_between, is_nearest_yard_line }
 
 // `direction` is what the words were read as, and `spot` is where that leads.
 pub data Entry { marcher: Marcher, wording: Wording, direction: Direction, spot: Point }
@@ -32,6 +32,7 @@ pub fn new_edition(grid: Grid, drill: Drill) -> List<Page> {
   }
 
   claim every page in result { is_accurate(grid, page) and is_symmetric(page) }
+  claim every page in result { counts_from_nearby(grid, page) }
   claim every page in result {
     every entry in page.entries {
       Direction.read(entry.wording, grid.field) == entry.direction
@@ -62,7 +63,7 @@ pub fn new_edition(grid: Grid, drill: Drill) -> List<Page> {
 
 fn new_page(grid: Grid, set: Formation, plan: Plan) -> Page {
   claim result.entries.map(entry => entry.marcher) == set.marchers
-  claim is_accurate(grid, result) and is_symmetric(result)
+  claim is_accurate(grid, result) and is_symmetric(result) and counts_from_nearby(grid, result)
   claim every entry in result.entries {
     set.marchers.has(entry.marcher)
       and entry.direction == plan.direction(grid, entry.marcher.position)
@@ -87,6 +88,15 @@ spec fn is_accurate(grid: Grid, page: Page) -> Bool {
   every entry in page.entries {
     (entry.spot.x - entry.marcher.position.x).abs() < ticks(grid.fraction.size)
       and (entry.spot.y - entry.marcher.position.y).abs() < ticks(grid.fraction.size)
+  }
+}
+
+spec fn counts_from_nearby(grid: Grid, page: Page) -> Bool {
+  every entry in page.entries {
+    has_no_landmark_between(grid.field, entry.direction.deep.landmark, entry.marcher.position.y)
+      and if entry.direction.across is :side(_, from) {
+        is_nearest_yard_line(grid.field, from.yard_line, entry.marcher.position.x)
+      }
   }
 }
 
