@@ -12,6 +12,12 @@ fn is_one_spot(fraction: Fraction, a: Point, b: Point) -> Bool {
   fraction.covers(a.x, b.x) and fraction.covers(a.y, b.y)
 }
 
+pub spec fn is_crowded(fraction: Fraction, page: Page) -> Bool {
+  any i, a in page.entries {
+    any j, b in page.entries { i != j and is_one_spot(fraction, a.spot, b.spot) }
+  }
+}
+
 // Returns the performers at each spot that has more than one.
 pub fn crowds(fraction: Fraction, page: Page) -> List<List<Text>> {
   claim every i, a in page.entries {
@@ -24,6 +30,7 @@ pub fn crowds(fraction: Fraction, page: Page) -> List<List<Text>> {
     }
   }
 
+  claim result.is_empty() == not is_crowded(fraction, page)
   claim every crowd in result {
     crowd.size > 1
       and any entry in page.entries { crowd == performers_at(fraction, page, entry.spot) }

@@ -5,7 +5,7 @@ import cli
 import io
 import system
 import ./comparison { needing_reprints, pairings }
-import ./crowding { crowds }
+import ./crowding { crowds, is_crowded }
 import ./drill { Drill }
 import ./edition { Page, new_edition }
 import ./field { Field }
@@ -96,21 +96,39 @@ fn output_of(options: Options, grid: Grid, drill: Drill, newer: [Page]) -> Text 
 
 // Returns whether there were any.
 fn warn_of_crowds(fraction: Fraction, pages: [Page]) -> Bool {
-  var is_crowded = false
-  for page in pages {
-    for crowd in crowds(fraction, page) {
-      io.print_error("coords: on one spot in set {page.set}: {crowd.join(", ")}")
-      is_crowded = true
-    }
+  claim result == any page in pages { is_crowded(fraction, page) }
+  claim every page in pages {
+    every crowd in crowds(fraction, page) { io.print_error(warning(page.set, crowd)) called }
   }
 
-  is_crowded
+  var has_warned = false
+  for at, page in pages {
+    invariant has_warned == any done in pages[..at] { is_crowded(fraction, done) }
+
+    found = crowds(fraction, page)
+    for crowd in found { io.print_error(warning(page.set, crowd)) }
+    if not found.is_empty() { has_warned = true }
+  }
+
+  has_warned
+}
+
+fn warning(set: Str, crowd: [Text]) -> Text {
+  "coords: on one spot in set {set}: {crowd.join(", ")}"
 }
 
 fn run(options: Options) -> u8 {
   // The warnings go first, since a reader that closes the output early ends the program.
-  claim before io.with_stdout(_) { warn_of_crowds returned _ }
-  claim if succeeds { warn_of_crowds returned _ }
+  claim before io.with_stdout(_) {
+    any new_edition(_, _) returned newer { warn_of_crowds(options.fraction, newer) returned _ }
+  }
+
+  claim if succeeds {
+    any new_edition(_, _) returned newer {
+      has_crowd = any page in newer { is_crowded(options.fraction, page) }
+      warn_of_crowds(options.fraction, newer) returned _ and result == if has_crowd { 1 } else { 0 }
+    }
+  }
 
   drill = read_drill(options.command.drill())
   grid = Grid {
@@ -120,12 +138,12 @@ fn run(options: Options) -> u8 {
 
   pages = new_edition(grid, drill)
   output = output_of(options, grid, drill, pages)
-  is_crowded = warn_of_crowds(grid.fraction, pages)
+  has_warned = warn_of_crowds(grid.fraction, pages)
   io.with_stdout(add => add(output)) catch e {
     fail Failure { exit_code: output_lost, message: "the output is incomplete: {e}" }
   }
 
-  if is_crowded { crowded } else { 0 }
+  if has_warned { crowded } else { 0 }
 }
 
 fn main() -> u8 {
