@@ -117,7 +117,22 @@ fn warning(set: Str, crowd: [Text]) -> Text {
   "coords: on one spot in set {set}: {crowd.join(", ")}"
 }
 
+spec fn is_chosen(options: Options, grid: Grid, drill: Drill) -> Bool {
+  grid.fraction == options.fraction
+    and any Legacy.dimensions(level) returned dimensions {
+      level == options.field and grid.field.dimensions == dimensions
+    }
+    and any read_drill(_) returned read { drill == read }
+}
+
 fn run(options: Options) -> u8 {
+  // Both editions are of the drill that was read, on the chosen field and at the chosen fraction.
+  claim before new_edition(grid, drill) { is_chosen(options, grid, drill) }
+  claim before old_edition(_, grid, drill) { is_chosen(options, grid, drill) }
+  claim before Legacy.directions(level, _, _, marks_per_step) {
+    level == options.field and marks_per_step == options.fraction.marks_per_step()
+  }
+
   // The warnings go first, since a reader that closes the output early ends the program.
   claim before io.with_stdout(_) {
     any new_edition(_, _) returned newer { warn_of_crowds(options.fraction, newer) returned _ }

@@ -124,6 +124,20 @@ test "a sheet is reprinted if it leads elsewhere, and not if it's only reworded"
   })
 }
 
+test "the old directions are from the chosen field and fraction" with scenarios {
+  level = each("high-school", "college", "pro")
+  fraction = each("1", "1/4", "1/10")
+  options = "d.csv --field {level} --fraction {fraction}"
+
+  // Away from midfield and ties the editions agree, and these marchers count from the hashes.
+  with_drill("1,A,-17.37,30.83\n1,B,21.61,52.17", () => {
+    expect run_command("compare {options}").stdout == "Directions: 2. Moved: 0. Only reworded: 0.\n"
+    expect run_command("reprints {options}").stdout == "Reprints: 0 of 2.\n"
+    expect run_command("sheets {options} --reprints") == CommandResult {}
+    expect run_command("distortion {options}").stdout.contains(" 0 of 2  0 of 2\n")
+  })
+}
+
 test "sheets that agree leave nothing to list" with scenarios {
   with_drill("1,A,-16,0\n1,B,16,0", () => {
     expect run_command("compare d.csv").stdout == "Directions: 2. Moved: 0. Only reworded: 0.\n"
