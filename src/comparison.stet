@@ -7,22 +7,34 @@ pub data Pairing { set: Text, older: Entry, newer: Entry }
 // Other words for the same spot aren't a change.
 pub fn Pairing.is_change(self) -> Bool { @older.spot != @newer.spot }
 
+// The two have the same sets, and the same marchers in each, in the same order.
+pub spec fn line_up(older: [Page], newer: [Page]) -> Bool {
+  older.size == newer.size and every at, page in newer {
+    older[at].set == page.set
+      and older[at].entries.size == page.entries.size
+      and every index, entry in page.entries { older[at].entries[index].marcher == entry.marcher }
+  }
+}
+
 pub fn pairings(older: [Page], newer: [Page]) -> List<Pairing> {
-  require older.size == newer.size
-  require every at, page in newer { older[at].entries.size == page.entries.size }
+  proved require line_up(older, newer)
 
   claim every at, page in newer {
     every index, entry in page.entries {
       any pairing in result {
-        pairing.older == older[at].entries[index] and pairing.newer == entry
+        pairing.set == page.set
+          and pairing.older == older[at].entries[index]
+          and pairing.newer == entry
       }
     }
   }
 
   claim every pairing in result {
-    any at, page in newer {
+    pairing.older.marcher == pairing.newer.marcher and any at, page in newer {
       any index, entry in page.entries {
-        pairing.older == older[at].entries[index] and pairing.newer == entry
+        pairing.set == page.set
+          and pairing.older == older[at].entries[index]
+          and pairing.newer == entry
       }
     }
   }

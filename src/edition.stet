@@ -25,12 +25,16 @@ pub fn Entry.is_wrong(self, fraction: Fraction) -> Bool {
 // One set's entries, in the order of its marchers.
 pub data Page { set: Text, entries: List<Entry> }
 
-pub fn new_edition(grid: Grid, drill: Drill) -> List<Page> {
-  claim result.size == drill.sets.size
-  claim every at, page in result {
-    page.entries.map(entry => entry.marcher) == drill.sets[at].marchers
+// There's a page for each of the drill's sets, with an entry for each of its marchers, in order.
+pub spec fn is_edition_of(drill: Drill, pages: [Page]) -> Bool {
+  pages.size == drill.sets.size and every at, page in pages {
+    page.set == drill.sets[at].name
+      and page.entries.map(entry => entry.marcher) == drill.sets[at].marchers
   }
+}
 
+pub fn new_edition(grid: Grid, drill: Drill) -> List<Page> {
+  claim is_edition_of(drill, result)
   claim every page in result { is_accurate(grid, page) and is_symmetric(page) }
   claim every page in result { counts_from_nearby(grid, page) }
   claim every page in result {
@@ -62,7 +66,7 @@ pub fn new_edition(grid: Grid, drill: Drill) -> List<Page> {
 }
 
 fn new_page(grid: Grid, set: Formation, plan: Plan) -> Page {
-  claim result.entries.map(entry => entry.marcher) == set.marchers
+  claim result.set == set.name and result.entries.map(entry => entry.marcher) == set.marchers
   claim is_accurate(grid, result) and is_symmetric(result) and counts_from_nearby(grid, result)
   claim every entry in result.entries {
     set.marchers.has(entry.marcher)

@@ -7,7 +7,7 @@ import system
 import ./comparison { needing_reprints, pairings }
 import ./crowding { crowds, is_crowded }
 import ./drill { Drill }
-import ./edition { Page, new_edition }
+import ./edition { Page, is_edition_of, new_edition }
 import ./field { Field }
 import ./legacy { Legacy, Level }
 import ./old_edition { old_edition }
@@ -77,6 +77,8 @@ fn old_pages(level: Level, grid: Grid, drill: Drill) -> List<Page> {
 }
 
 fn output_of(options: Options, grid: Grid, drill: Drill, newer: [Page]) -> Text {
+  proved require is_edition_of(drill, newer)
+
   // A full run of sheets is the one report that has no use for the old directions.
   if options.command is :sheets(_, sheets) and not sheets.reprints {
     return report.sheets(newer, chosen_performers(drill, sheets.performer))
