@@ -5,11 +5,19 @@ import ./rank { Member, Rank }
 
 pub data Marcher { performer: Text, position: Point }
 
-// One of the drill's sets. Nobody is in it twice.
+// One of the drill's sets.
 pub data Formation { name: Text, marchers: List<Marcher>, ranks: List<Rank> }
 
 // Both lists are in the order in which the file first names their items.
-pub data Drill { sets: List<Formation>, performers: List<Text> }
+pub type Drill { pub readonly sets: List<Formation>, pub readonly performers: List<Text> }
+  claim @performers.all_distinct(performer => performer)
+  claim @sets.all_distinct(set => set.name)
+
+  // Nobody is in a set twice, and nobody is left off the list that sheets are printed from.
+  claim every set in @sets { set.marchers.all_distinct(marcher => marcher.performer) }
+  claim every set in @sets {
+    every marcher in set.marchers { @performers.has(marcher.performer) }
+  }
 
 // Names are printed as they are, so they mustn't be able to break a line or control a terminal.
 type Name = Text
@@ -45,6 +53,12 @@ pub fn Drill.read(text: Str) -> Drill {
   options = csv.RecordOptions { allow_missing: ["rank"], trim_cells: true }
   var sets = Map<Text, List<Row>>(), performers = Set<Text>(), placed = Set<(Text, Text)>()
   while reader.next() {
+    invariant every name, rows in sets {
+      rows.all_distinct(row => row.performer) and every row in rows {
+        placed.has((name, row.performer)) and performers.has(row.performer)
+      }
+    }
+
     row = reader.decode<Row>(options)
     if placed.has((row.set, row.performer)) {
       fail PlacedTwice { line: reader.line, set: row.set, performer: row.performer }
@@ -60,6 +74,11 @@ pub fn Drill.read(text: Str) -> Drill {
 }
 
 fn formation_of(name: Str, rows: [Row]) -> Formation {
+  claim result.name == name and result.marchers.size == rows.size
+  claim every index, row in rows {
+    result.marchers[index] == Marcher { performer: row.performer, position: Point(row.x, row.y) }
+  }
+
   var marchers = List<Marcher>(), ranks = Map<Text, List<Member>>()
   for index, row in rows {
     position = Point(row.x, row.y)
