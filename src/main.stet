@@ -13,6 +13,7 @@ import ./legacy { Legacy, Level }
 import ./old_edition { old_edition }
 import ./report
 import ./rounding { Fraction, Grid }
+import ./sheet { sheets_of }
 
 // Writes marchers' coordinate sheets, and checks them against the older module's.
 data Options {
@@ -81,14 +82,14 @@ fn output_of(options: Options, grid: Grid, drill: Drill, newer: [Page]) -> Text 
 
   // A full run of sheets is the one report that has no use for the old directions.
   if options.command is :sheets(_, sheets) and not sheets.reprints {
-    return report.sheets(newer, chosen_performers(drill, sheets.performer))
+    return report.sheets(sheets_of(newer, chosen_performers(drill, sheets.performer)))
   }
 
   older = old_pages(options.field, grid, drill)
   match options.command {
     :sheets(_, reprinting) => {
       chosen = chosen_performers(drill, reprinting.performer)
-      report.sheets(newer, needing_reprints(chosen, pairings(older, newer)))
+      report.sheets(sheets_of(newer, needing_reprints(chosen, pairings(older, newer))))
     }
     :compare(_) => report.comparison(pairings(older, newer))
     :distortion(_) => report.distortion(grid.fraction, drill, older, newer)

@@ -31,6 +31,25 @@ test "each performer gets a sheet" with scenarios {
   })
 }
 
+test "sheets and their lines are in the order in which the file first names them" with scenarios {
+  sheets = """
+    Performer Z
+    Set  Side to side       Front to back
+    10   Side 2: on the 45  on the front sideline
+    2    Side 1: on the 40  on the front sideline
+
+    Performer A
+    Set  Side to side       Front to back
+    10   Side 2: on the 35  on the front sideline
+    2    Side 1: on the 30  on the front sideline
+
+    """
+  with_drill("10,Z,8,0\n2,A,-32,0\n2,Z,-16,0\n10,A,24,0", () => {
+    expect run_command("sheets d.csv") == CommandResult { stdout: sheets }
+    expect run_command("sheets d.csv --performer A --performer Z --performer A").stdout == sheets
+  })
+}
+
 test "the field, the fraction and the performers can be chosen" with scenarios {
   sheet = """
     Performer T1

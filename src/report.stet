@@ -6,22 +6,26 @@ import ./drill { Drill }
 import ./edition { Page }
 import ./field { Axis, ticks_per_step }
 import ./rounding { Fraction }
+import ./sheet { Sheet }
 
-// A sheet for each of the performers, with a line for each set that they're in.
-pub fn sheets(pages: [Page], performers: [Text]) -> Text {
-  heading: List<Text> = ["Set", "Side to side", "Front to back"]
-  var tables = Map.of(performers, performer => (performer, List.filled(1, heading)))
-  for page in pages {
-    for entry in page.entries {
-      if edit tables.get(entry.marcher.performer) is some(rows) {
-        rows.push([page.set, entry.wording.across, entry.wording.deep])
-      }
-    }
+pub fn sheets(all: [Sheet]) -> Text {
+  all
+    .map(sheet => "Performer {sheet.performer}\n{unicode.format_table(sheet_rows(sheet), [])}")
+    .join("\n")
+}
+
+fn sheet_rows(sheet: Sheet) -> List<List<Text>> {
+  claim result.size == 1 + sheet.lines.size
+  claim every at, line in sheet.lines {
+    result[1 + at] == [line.set, line.wording.across, line.wording.deep]
   }
 
-  tables
-    .map((performer, rows) => "Performer {performer}\n{unicode.format_table(rows, [])}")
-    .join("\n")
+  var rows: List<List<Text>> = [["Set", "Side to side", "Front to back"]]
+  for line in sheet.lines {
+    rows.push([line.set, line.wording.across, line.wording.deep])
+  }
+
+  rows
 }
 
 // A line for each half of a direction that leads somewhere else on the new sheet.

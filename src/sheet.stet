@@ -1,0 +1,92 @@
+// Deals an edition's directions out to the performers.
+import ./drill { Drill, Formation }
+import ./edition { Entry, Page, is_edition_of }
+import ./legacy { Wording }
+
+pub data SheetLine { set: Text, wording: Wording }
+
+pub data Sheet { performer: Text, lines: List<SheetLine> }
+
+// The performer's own directions and no others, in the order of the sets.
+pub spec fn own_lines(performer: Text, pages: [Page]) -> [SheetLine] {
+  pages.flat_map(page => lines_from(performer, page.set, page.entries))
+}
+
+spec fn lines_from(performer: Text, set: Text, entries: [Entry]) -> [SheetLine] {
+  entries
+    .filter(entry => entry.marcher.performer == performer)
+    .map(entry => SheetLine { set, wording: entry.wording })
+}
+
+pub fn sheets_of(pages: [Page], performers: [Text]) -> List<Sheet> {
+  claim result.map(sheet => sheet.performer) == performers
+  claim every sheet in result { sheet.lines == own_lines(sheet.performer, pages) }
+
+  var lines = Map.of(performers, performer => (performer, List<SheetLine>()))
+  for at, page in pages {
+    invariant every performer in performers { lines.has(performer) }
+    invariant every performer, own in lines { own == own_lines(performer, pages[..at]) }
+
+    for index, entry in page.entries {
+      invariant every performer in performers { lines.has(performer) }
+      invariant every performer, own in lines {
+        own
+          == own_lines(performer, pages[..at])
+            + lines_from(performer, page.set, page.entries[..index])
+      }
+
+      if edit lines.get(entry.marcher.performer) is some(own) {
+        own.push(SheetLine { set: page.set, wording: entry.wording })
+      }
+    }
+  }
+
+  performers.map(performer => Sheet { performer, lines: lines[performer] })
+}
+
+spec fn is_in(performer: Text, set: Formation) -> Bool {
+  any marcher in set.marchers { marcher.performer == performer }
+}
+
+spec fn sets_with(performer: Text, sets: [Formation]) -> [Text] {
+  sets.filter(set => is_in(performer, set)).map(set => set.name)
+}
+
+// A sheet has one line for each set that its performer is in, and none for any other.
+pub proof fn one_line_for_each_set(drill: Drill, pages: [Page], performer: Text) {
+  require is_edition_of(drill, pages)
+
+  claim own_lines(performer, pages).map(line => line.set) == sets_with(performer, drill.sets)
+
+  one_line_for_first_sets(drill, pages, performer, pages.size)
+}
+
+proof fn one_line_for_first_sets(drill: Drill, pages: [Page], performer: Text, count: Int) {
+  require is_edition_of(drill, pages), 0 <= count <= pages.size
+
+  claim own_lines(performer, pages[..count]).map(line => line.set)
+    == sets_with(performer, drill.sets[..count])
+
+  if count > 0 {
+    at = count - 1
+    one_line_for_first_sets(drill, pages, performer, at)
+    one_line_for_a_set(drill.sets[at], pages[at].entries, performer)
+    prove own_lines(performer, pages[..count])
+      == own_lines(performer, pages[..at]) + lines_from(performer, pages[at].set, pages[at].entries)
+    prove sets_with(performer, drill.sets[..count])
+      == sets_with(performer, drill.sets[..at])
+        + if is_in(performer, drill.sets[at]) { [drill.sets[at].name] } else { [] }
+  }
+}
+
+proof fn one_line_for_a_set(set: Formation, entries: [Entry], performer: Text) {
+  require set.marchers.all_distinct(marcher => marcher.performer)
+  require entries.map(entry => entry.marcher) == set.marchers
+
+  claim lines_from(performer, set.name, entries).map(line => line.set)
+    == if is_in(performer, set) { [set.name] } else { [] }
+
+  prove every at, entry in entries { entry.marcher == set.marchers[at] }
+  prove entries.all_distinct(entry => entry.marcher.performer)
+  prove entries.count(entry => entry.marcher.performer == performer) <= 1
+}
