@@ -49,6 +49,18 @@ pub fn pairings(older: [Page], newer: [Page]) -> List<Pairing> {
   all
 }
 
+// In some set, the performer's old direction leads to another spot than their new one.
+pub spec fn is_moved(performer: Text, older: [Page], newer: [Page]) -> Bool {
+  any at, page in newer {
+    any index, entry in page.entries {
+      entry.marcher.performer == performer
+        and at < older.size
+        and index < older[at].entries.size
+        and older[at].entries[index].spot != entry.spot
+    }
+  }
+}
+
 // Returns those of the performers whose old sheet has to be replaced.
 pub fn needing_reprints(performers: [Text], pairings: [Pairing]) -> List<Text> {
   // Whoever keeps their old sheet is sent where the new one would send them.
@@ -61,7 +73,7 @@ pub fn needing_reprints(performers: [Text], pairings: [Pairing]) -> List<Text> {
 
   // No sheet is reprinted for nothing.
   claim every performer in result {
-    any pairing in pairings {
+    performers.has(performer) and any pairing in pairings {
       pairing.newer.marcher.performer == performer and pairing.older.spot != pairing.newer.spot
     }
   }

@@ -4,7 +4,7 @@
 import cli
 import io
 import system
-import ./comparison { needing_reprints, pairings }
+import ./comparison { is_moved, needing_reprints, pairings }
 import ./crowding { crowds, is_crowded }
 import ./drill { Drill }
 import ./edition { Page, is_edition_of, new_edition }
@@ -13,7 +13,7 @@ import ./legacy { Legacy, Level }
 import ./old_edition { old_edition }
 import ./report
 import ./rounding { Fraction, Grid }
-import ./sheet { sheets_of }
+import ./sheet { own_lines, sheets_of }
 
 // Writes marchers' coordinate sheets, and checks them against the older module's.
 data Options {
@@ -62,6 +62,10 @@ fn read_drill(file: cli.File) -> Drill {
   }
 }
 
+spec fn is_asked_for(performer: Text, drill: Drill, names: [Text]) -> Bool {
+  drill.performers.has(performer) and (names.is_empty() or names.has(performer))
+}
+
 fn chosen_performers(drill: Drill, names: [Text]) -> List<Text> {
   if names.first_where(name => not drill.performers.has(name)) is some(unknown) {
     fail Failure { exit_code: bad_input, message: "the drill has no performer {unknown}" }
@@ -77,23 +81,74 @@ fn old_pages(level: Level, grid: Grid, drill: Drill) -> List<Page> {
   }
 }
 
+// Whose sheets the `sheets` command prints.
+fn performers_to_print(
+  wanted: Sheets,
+  level: Level,
+  grid: Grid,
+  drill: Drill,
+  newer: [Page],
+) -> List<Text> {
+  proved require is_edition_of(drill, newer)
+
+  claim if succeeds and not wanted.reprints {
+    every performer: Text {
+      result.has(performer) == is_asked_for(performer, drill, wanted.performer)
+    }
+  }
+
+  claim if succeeds and wanted.reprints {
+    any old_edition(_, _, _) returned older {
+      every performer: Text {
+        result.has(performer)
+          == (is_asked_for(performer, drill, wanted.performer)
+            and is_moved(performer, older, newer))
+      }
+    }
+  }
+
+  chosen = chosen_performers(drill, wanted.performer)
+
+  // A full run of sheets is the one report that has no use for the old directions.
+  if not wanted.reprints { return chosen }
+  needing_reprints(chosen, pairings(old_pages(level, grid, drill), newer))
+}
+
 fn output_of(options: Options, grid: Grid, drill: Drill, newer: [Page]) -> Text {
   proved require is_edition_of(drill, newer)
 
-  // A full run of sheets is the one report that has no use for the old directions.
-  if options.command is :sheets(_, sheets) and not sheets.reprints {
-    return report.sheets(sheets_of(newer, chosen_performers(drill, sheets.performer)))
+  claim if succeeds and options.command is :sheets(_, wanted) {
+    any report.sheets(sheets) returned text {
+      result == text
+        and performers_to_print(wanted, options.field, grid, drill, newer) returned _
+        and (any performers_to_print(_, _, _, _, _) returned performers {
+          sheets.map(sheet => sheet.performer) == performers
+        })
+        and every sheet in sheets { sheet.lines == own_lines(sheet.performer, newer) }
+    }
   }
 
-  older = old_pages(options.field, grid, drill)
-  match options.command {
-    :sheets(_, reprinting) => {
-      chosen = chosen_performers(drill, reprinting.performer)
-      report.sheets(sheets_of(newer, needing_reprints(chosen, pairings(older, newer))))
+  claim if succeeds and options.command is :reprints(_) {
+    any old_edition(_, _, _) returned older {
+      any report.reprints(_, listed, _, _) returned text {
+        result == text and every performer in drill.performers {
+          listed.has(performer) == is_moved(performer, older, newer)
+        }
+      }
     }
-    :compare(_) => report.comparison(pairings(older, newer))
-    :distortion(_) => report.distortion(grid.fraction, drill, older, newer)
-    :reprints(_) => report.reprints(grid.fraction, drill.performers, pairings(older, newer))
+  }
+
+  level = options.field
+  match options.command {
+    :sheets(_, wanted) =>
+      report.sheets(sheets_of(newer, performers_to_print(wanted, level, grid, drill, newer)))
+    :compare(_) => report.comparison(pairings(old_pages(level, grid, drill), newer))
+    :distortion(_) => report.distortion(grid.fraction, drill, old_pages(level, grid, drill), newer)
+    :reprints(_) => {
+      all = pairings(old_pages(level, grid, drill), newer)
+      listed = needing_reprints(drill.performers, all)
+      report.reprints(grid.fraction, listed, drill.performers.size, all)
+    }
   }
 }
 
@@ -129,6 +184,16 @@ spec fn is_chosen(options: Options, grid: Grid, drill: Drill) -> Bool {
 }
 
 fn run(options: Options) -> u8 {
+  // What's printed is the chosen report on the new edition.
+  claim if succeeds {
+    any output_of(asked, grid, drill, newer) returned output {
+      asked == options
+        and is_chosen(options, grid, drill)
+        and (any new_edition(_, _) returned pages { newer == pages })
+        and io.printed() == output.bytes
+    }
+  }
+
   // Both editions are of the drill that was read, on the chosen field and at the chosen fraction.
   claim before new_edition(grid, drill) { is_chosen(options, grid, drill) }
   claim before old_edition(_, grid, drill) { is_chosen(options, grid, drill) }

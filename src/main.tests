@@ -143,6 +143,16 @@ test "a sheet is reprinted if it leads elsewhere, and not if it's only reworded"
   })
 }
 
+test "reprinted sheets can be narrowed to some performers" with scenarios {
+  with_drill(faults, () => {
+    expect run_command("sheets d.csv --reprints --performer C --performer A")
+      == run_command("sheets d.csv --performer C")
+    expect run_command("sheets d.csv --reprints --performer A") == CommandResult {}
+    expect run_command("sheets d.csv --reprints --performer F")
+      == refusal("the drill has no performer F")
+  })
+}
+
 test "the old directions are from the chosen field and fraction" with scenarios {
   level = each("high-school", "college", "pro")
   fraction = each("1", "1/4", "1/10")

@@ -1,6 +1,6 @@
 // The text that the commands print.
 import unicode
-import ./comparison { Pairing, needing_reprints }
+import ./comparison { Pairing }
 import ./distortion { Distortion, unevenness_on }
 import ./drill { Drill }
 import ./edition { Page }
@@ -57,10 +57,16 @@ pub fn comparison(pairings: [Pairing]) -> Text {
   "{unicode.format_table(rows, [:left, :left, :left, :right, :left, :right])}\n{totals}"
 }
 
-// Who needs a new sheet, with the sets in which the old one is wrong or just rounds another way.
-pub fn reprints(fraction: Fraction, performers: [Text], pairings: [Pairing]) -> Text {
-  listed = needing_reprints(performers, pairings)
-  total = "Reprints: {listed.size} of {performers.size}.\n"
+// `listed` is who needs a new sheet. Each is shown with the sets in which the old one is wrong, and
+// those in which it just rounds another way.
+pub fn reprints(fraction: Fraction, listed: [Text], out_of: Size, pairings: [Pairing]) -> Text {
+  claim listed.is_empty() or any unicode.format_table(rows, _) returned table_text {
+    result.starts_with(table_text)
+      and rows.size == 1 + listed.size
+      and every at, performer in listed { rows[1 + at].first() == performer }
+  }
+
+  total = "Reprints: {listed.size} of {out_of}.\n"
   if listed.is_empty() { return total }
 
   changes = pairings
