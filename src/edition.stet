@@ -4,7 +4,7 @@ import ./drill { Drill, Formation, Marcher }
 import ./field { Axis, Point, ticks }
 import ./legacy { Wording }
 import ./plan { Plan }
-import ./rounding { Fraction, Grid, has_no_landmark_between, is_nearest_yard_line }
+import ./rounding { Fraction, Grid, has_no_landmark_between, is_multiple, is_nearest_yard_line }
 
 // `direction` is what the words were read as, and `spot` is where that leads.
 pub data Entry { marcher: Marcher, wording: Wording, direction: Direction, spot: Point }
@@ -36,7 +36,10 @@ pub spec fn is_edition_of(drill: Drill, pages: [Page]) -> Bool {
 pub fn new_edition(grid: Grid, drill: Drill) -> List<Page> {
   claim is_edition_of(drill, result)
   claim every page in result { is_accurate(grid, page) and is_symmetric(page) }
-  claim every page in result { counts_from_nearby(grid, page) }
+  claim every page in result {
+    counts_from_nearby(grid, page) and is_on_marks(grid.fraction, page)
+  }
+
   claim every page in result {
     every entry in page.entries {
       Direction.read(entry.wording, grid.field) == entry.direction
@@ -68,6 +71,7 @@ pub fn new_edition(grid: Grid, drill: Drill) -> List<Page> {
 fn new_page(grid: Grid, set: Formation, plan: Plan) -> Page {
   claim result.set == set.name and result.entries.map(entry => entry.marcher) == set.marchers
   claim is_accurate(grid, result) and is_symmetric(result) and counts_from_nearby(grid, result)
+  claim is_on_marks(grid.fraction, result)
   claim every entry in result.entries {
     set.marchers.has(entry.marcher)
       and entry.direction == plan.direction(grid, entry.marcher.position)
@@ -101,6 +105,13 @@ spec fn counts_from_nearby(grid: Grid, page: Page) -> Bool {
       and if entry.direction.across is :side(_, from) {
         is_nearest_yard_line(grid.field, from.yard_line, entry.marcher.position.x)
       }
+  }
+}
+
+spec fn is_on_marks(fraction: Fraction, page: Page) -> Bool {
+  every entry in page.entries {
+    is_multiple(entry.direction.deep.behind, fraction)
+      and if entry.direction.across is :side(_, from) { is_multiple(from.outside, fraction) }
   }
 }
 

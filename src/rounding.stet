@@ -46,7 +46,7 @@ pub table Choice | is_far_landmark: Bool | is_far_mark: Bool {
 // Rounds a length in ticks to one of the marks beside it. At a tie, the higher is the nearest.
 fn Fraction.round(self, length: Int, choice: Choice) -> Steps {
   claim (ticks(result) - length).abs() < ticks(@size)
-  claim if not choice.is_far_mark { 2 * (ticks(result) - length).abs() <= ticks(@size) }
+  claim if not choice.is_far_mark { is_nearest_mark(self, ticks(result), length) }
   claim result.units % @size.units == 0
   claim if length % ticks(@size) == 0 { ticks(result) == length }
 
@@ -65,6 +65,8 @@ pub data Grid { field: Field, fraction: Fraction }
 pub fn Grid.across(self, x: Int, choice: Choice) -> Across {
   claim @fraction.covers(result.x(@field), x)
   claim if result is :side(_, from) { is_nearest_yard_line(@field, from.yard_line, x) }
+  claim if result is :side(_, from) { is_multiple(from.outside, @fraction) }
+  claim if choice == :nearest { is_nearest_across(self, result, x) }
 
   yard_line = nearest_yard_line(@field, x.abs())
   outside = @fraction.round(x.abs() - @field.midfield_to(yard_line), choice)
@@ -75,11 +77,9 @@ pub fn Grid.across(self, x: Int, choice: Choice) -> Across {
 pub fn Grid.deep(self, y: Int, choice: Choice) -> Deep {
   claim @fraction.covers(result.y(@field), y)
   claim has_no_landmark_between(@field, result.landmark, y)
-  claim if not choice.is_far_landmark {
-    every other: Landmark {
-      (y - @field.y_of(result.landmark)).abs() <= (y - @field.y_of(other)).abs()
-    }
-  }
+  claim is_multiple(result.behind, @fraction)
+  claim if not choice.is_far_landmark { is_nearest_landmark(@field, result.landmark, y) }
+  claim if choice == :nearest { is_nearest_deep(self, result, y) }
 
   (front, back) = landmarks_around(@field, y)
   is_front_nearest = y - @field.y_of(front) <= @field.y_of(back) - y
@@ -87,10 +87,40 @@ pub fn Grid.deep(self, y: Int, choice: Choice) -> Deep {
   Deep { landmark, behind: @fraction.round(y - @field.y_of(landmark), choice) }
 }
 
+pub spec fn is_multiple(distance: Steps, fraction: Fraction) -> Bool {
+  distance.units % fraction.size.units == 0
+}
+
+// Marks are the fraction apart, so the nearest is within half of it. At a tie, it's the higher.
+spec fn is_nearest_mark(fraction: Fraction, mark: Int, length: Int) -> Bool {
+  -ticks(fraction.size) < 2 * (mark - length) <= ticks(fraction.size)
+}
+
+pub spec fn is_nearest_across(grid: Grid, across: Across, x: Int) -> Bool {
+  is_nearest_mark(grid.fraction, across.x(grid.field).abs(), x.abs())
+}
+
+pub spec fn is_nearest_deep(grid: Grid, deep: Deep, y: Int) -> Bool {
+  is_nearest_landmark(grid.field, deep.landmark, y)
+    and is_nearest_mark(grid.fraction, deep.y(grid.field), y)
+}
+
+// At a tie, it's the one toward the front.
+spec fn is_nearest_landmark(field: Field, landmark: Landmark, y: Int) -> Bool {
+  every other: Landmark {
+    own = (y - field.y_of(landmark)).abs()
+    others = (y - field.y_of(other)).abs()
+    own < others or (own == others and field.y_of(landmark) <= field.y_of(other))
+  }
+}
+
+// At a tie, it's the one toward midfield.
 pub spec fn is_nearest_yard_line(field: Field, yard_line: Int, x: Int) -> Bool {
   field.has_yard_line(yard_line) and every other in 0..=field.midfield_line() {
     if field.has_yard_line(other) {
-      (x.abs() - field.midfield_to(yard_line)).abs() <= (x.abs() - field.midfield_to(other)).abs()
+      own = (x.abs() - field.midfield_to(yard_line)).abs()
+      others = (x.abs() - field.midfield_to(other)).abs()
+      own < others or (own == others and yard_line >= other)
     }
   }
 }
