@@ -3,8 +3,11 @@ import ./direction { Direction }
 import ./drill { Drill, Formation, Marcher }
 import ./field { Axis, Point, ticks }
 import ./legacy { Wording }
-import ./plan { Plan }
-import ./rounding { Fraction, Grid, has_no_landmark_between, is_multiple, is_nearest_yard_line }
+import ./plan { Plan, has_even_rank_at, has_holder_at, key_of }
+import ./rounding {
+  Fraction, Grid, has_no_landmark_between, is_multiple, is_nearest_across, is_nearest_deep,
+  is_nearest_yard_line,
+}
 
 // `direction` is what the words were read as, and `spot` is where that leads.
 pub data Entry { marcher: Marcher, wording: Wording, direction: Direction, spot: Point }
@@ -49,10 +52,19 @@ pub fn new_edition(grid: Grid, drill: Drill) -> List<Page> {
 
   claim every at in 1..result.size { keeps_holds(result[at - 1], result[at]) }
 
+  claim every at, page in result { is_nearest_outside_ranks(grid, drill.sets, at, page) }
+
   var pages = List<Page>(), plan = Plan()
   for at, set in drill.sets {
     invariant pages.size == at
     invariant every done in 1..at { keeps_holds(pages[done - 1], pages[done]) }
+    invariant every done, page in pages { is_nearest_outside_ranks(grid, drill.sets, done, page) }
+    invariant every axis: Axis {
+      every key: Int {
+        plan.is_plain_at(axis, key) or involves_rank(drill.sets, at - 1, axis, key)
+      }
+    }
+
     invariant if at > 0 {
       every entry in pages[at - 1].entries {
         drill.sets[at - 1].marchers.has(entry.marcher)
@@ -62,7 +74,16 @@ pub fn new_edition(grid: Grid, drill: Drill) -> List<Page> {
 
     before: [Marcher] = if at == 0 { [] } else { drill.sets[at - 1].marchers }
     plan = plan.next(grid, before, set)
-    pages.push(new_page(grid, set, plan))
+    prove every axis: Axis {
+      every key: Int {
+        plan.is_plain_at(axis, key) or involves_rank(drill.sets, at, axis, key)
+      }
+    }
+
+    page = new_page(grid, set, plan)
+    prove is_nearest_outside_ranks(grid, drill.sets, at, page)
+    prove if at > 0 { keeps_holds(pages[at - 1], page) }
+    pages.push(page)
   }
 
   pages
@@ -75,6 +96,14 @@ fn new_page(grid: Grid, set: Formation, plan: Plan) -> Page {
   claim every entry in result.entries {
     set.marchers.has(entry.marcher)
       and entry.direction == plan.direction(grid, entry.marcher.position)
+  }
+
+  claim every entry in result.entries {
+    position = entry.marcher.position
+    (not plan.is_plain_at(:across, key_of(:across, position.x))
+        or is_nearest_across(grid, entry.direction.across, position.x))
+      and (not plan.is_plain_at(:deep, key_of(:deep, position.y))
+        or is_nearest_deep(grid, entry.direction.deep, position.y))
   }
 
   Page { set: set.name, entries: set.marchers.map(marcher => new_entry(grid, marcher, plan)) }
@@ -112,6 +141,25 @@ spec fn is_on_marks(fraction: Fraction, page: Page) -> Bool {
   every entry in page.entries {
     is_multiple(entry.direction.deep.behind, fraction)
       and if entry.direction.across is :side(_, from) { is_multiple(from.outside, fraction) }
+  }
+}
+
+// In set `at`, an even rank has a member at this distance from midfield or at this depth, or
+// someone has been holding there ever since one did.
+spec fn involves_rank(sets: [Formation], at: Int, axis: Axis, key: Int) -> Bool {
+  if not (0 <= at < sets.size) { return false }
+  if has_even_rank_at(sets[at], axis, key) { return true }
+  at > 0
+    and has_holder_at(sets[at - 1].marchers, sets[at], axis, key)
+    and involves_rank(sets, at - 1, axis, key)
+}
+
+spec fn is_nearest_outside_ranks(grid: Grid, sets: [Formation], at: Int, page: Page) -> Bool {
+  every entry in page.entries {
+    Point { x, y } = entry.marcher.position
+    (involves_rank(sets, at, :across, x.abs())
+        or is_nearest_across(grid, entry.direction.across, x))
+      and (involves_rank(sets, at, :deep, y) or is_nearest_deep(grid, entry.direction.deep, y))
   }
 }
 

@@ -7,7 +7,7 @@ import ./drill { Formation, Marcher }
 import ./field { Axis, Point }
 import ./rounding { Choice, Grid }
 
-fn key_of(axis: Axis, coordinate: Int) -> Int {
+pub fn key_of(axis: Axis, coordinate: Int) -> Int {
   if axis == :across { coordinate.abs() } else { coordinate }
 }
 
@@ -29,12 +29,38 @@ pub type Plan { across: Choices, deep: Choices }
 // This rounds everything to the nearest mark.
 pub fn Plan.new() -> Plan { Plan { across: Map(), deep: Map() } }
 
+pub spec fn Plan.is_plain_at(self, axis: Axis, key: Int) -> Bool {
+  choice_at(if axis == :across { @across } else { @deep }, key) == :nearest
+}
+
+pub spec fn has_even_rank_at(set: Formation, axis: Axis, key: Int) -> Bool {
+  any rank in set.ranks {
+    rank.is_even()
+      and any member in rank.members { key_of(axis, member.position.along(axis)) == key }
+  }
+}
+
+pub spec fn has_holder_at(before: [Marcher], set: Formation, axis: Axis, key: Int) -> Bool {
+  any marcher in set.marchers {
+    before.has(marcher) and key_of(axis, marcher.position.along(axis)) == key
+  }
+}
+
 // Plans a set, where self is the plan for the set before it, which had the marchers in `before`.
 pub fn Plan.next(self, grid: Grid, before: [Marcher], set: Formation) -> Plan {
   // Whoever holds their position keeps their direction.
   claim every marcher in set.marchers {
     if before.has(marcher) {
       result.direction(grid, marcher.position) == @direction(grid, marcher.position)
+    }
+  }
+
+  // Only an even rank leads away from the nearest mark, and only a hold makes that last.
+  claim every axis: Axis {
+    every key: Int {
+      result.is_plain_at(axis, key)
+        or has_even_rank_at(set, axis, key)
+        or (has_holder_at(before, set, axis, key) and not @is_plain_at(axis, key))
     }
   }
 
@@ -50,6 +76,11 @@ fn held_choices(choices: Choices, axis: Axis, holders: [Marcher]) -> Choices {
   claim every holder in holders {
     key = key_of(axis, holder.position.along(axis))
     result.get(key) == choice_at(choices, key)
+  }
+
+  claim every key, choice in result {
+    choice == choice_at(choices, key)
+      and any holder in holders { key_of(axis, holder.position.along(axis)) == key }
   }
 
   var held: Choices = Map()
@@ -96,9 +127,12 @@ fn overlaid(take below: Choices, above: Choices) -> Choices {
 // priority, and then longer ones. A rank is only given up if it can't be had with those before it.
 fn plan_axis(grid: Grid, axis: Axis, set: Formation, held: Choices) -> Choices {
   claim includes(result, held)
+  claim every key, _ in result { held.has(key) or has_even_rank_at(set, axis, key) }
 
   var lines = List<Line>()
   for rank in set.ranks {
+    invariant only_moves_ranks(lines, set, axis)
+
     coordinates = rank.members.map(member => member.position.along(axis))
     if rank.is_even() and can_become_uneven(coordinates) {
       lines.push(Line { layouts: even_layouts(grid, axis, coordinates), size: coordinates.size })
@@ -109,11 +143,22 @@ fn plan_axis(grid: Grid, axis: Axis, set: Formation, held: Choices) -> Choices {
 
   var choices = copy held, kept = List<Line>()
   for line in take lines {
+    invariant only_moves_ranks(kept, set, axis)
+    invariant every key, _ in choices { held.has(key) or has_even_rank_at(set, axis, key) }
+
     kept.push(line)
     if repaired(kept, choices, held) is some(better) { choices = better } else { _ = kept.pop() }
   }
 
   choices
+}
+
+spec fn only_moves_ranks(lines: [Line], set: Formation, axis: Axis) -> Bool {
+  every line in lines {
+    every layout in line.layouts {
+      every key, _ in layout { has_even_rank_at(set, axis, key) }
+    }
+  }
 }
 
 fn can_become_uneven(coordinates: [Int]) -> Bool {
@@ -125,6 +170,13 @@ fn can_become_uneven(coordinates: [Int]) -> Bool {
 // out first, so a dead end shows up before there's much to undo.
 fn repaired(lines: [Line], choices: Choices, fixed: Choices) -> Choices? {
   claim if includes(choices, fixed) and result is some(found) { includes(found, fixed) }
+  claim if result is some(found) {
+    every key, _ in found {
+      choices.has(key) or any line in lines {
+        any layout in line.layouts { layout.has(key) }
+      }
+    }
+  }
 
   ways_out = lines
     .filter(line => not line.is_even_under(choices))
@@ -140,10 +192,18 @@ fn repaired(lines: [Line], choices: Choices, fixed: Choices) -> Choices? {
   none
 }
 
+spec fn only_moves(layout: Choices, axis: Axis, coordinates: [Int]) -> Bool {
+  every key, _ in layout {
+    any coordinate in coordinates { key_of(axis, coordinate) == key }
+  }
+}
+
 // The first two marks decide where the rest have to be. The best layout has the fewest marchers
 // counting from their farther landmark, and then the least error.
 fn even_layouts(grid: Grid, axis: Axis, coordinates: [Int]) -> List<Choices> {
   require coordinates.size >= 2
+
+  claim every layout in result { only_moves(layout, axis, coordinates) }
 
   var layouts = List<Choices>()
   for first in Choice.all {
@@ -167,6 +227,8 @@ fn even_layouts(grid: Grid, axis: Axis, coordinates: [Int]) -> List<Choices> {
 // Where several choices reach a mark, this always takes the first, so two layouts that agree on a
 // mark agree on its choice.
 fn layout_from(grid: Grid, axis: Axis, coordinates: [Int], start: Int, gap: Int) -> Choices? {
+  claim if result is some(found) { only_moves(found, axis, coordinates) }
+
   var layout: Choices = Map()
   for at, coordinate in coordinates {
     choice = try Choice.all.first_where(
