@@ -39,6 +39,7 @@ pub spec fn is_edition_of(drill: Drill, pages: [Page]) -> Bool {
 pub fn new_edition(grid: Grid, drill: Drill) -> List<Page> {
   claim is_edition_of(drill, result)
   claim every page in result { is_accurate(grid, page) and is_symmetric(page) }
+  claim every page in result { rounds_alike(page) }
   claim every page in result {
     counts_from_nearby(grid, page) and is_on_marks(grid.fraction, page)
   }
@@ -92,7 +93,7 @@ pub fn new_edition(grid: Grid, drill: Drill) -> List<Page> {
 fn new_page(grid: Grid, set: Formation, plan: Plan) -> Page {
   claim result.set == set.name and result.entries.map(entry => entry.marcher) == set.marchers
   claim is_accurate(grid, result) and is_symmetric(result) and counts_from_nearby(grid, result)
-  claim is_on_marks(grid.fraction, result)
+  claim is_on_marks(grid.fraction, result) and rounds_alike(result)
   claim every entry in result.entries {
     set.marchers.has(entry.marcher)
       and entry.direction == plan.direction(grid, entry.marcher.position)
@@ -170,6 +171,18 @@ spec fn is_symmetric(page: Page) -> Bool {
           and a.marcher.position.y == b.marcher.position.y {
         a.direction.mirrors(b.direction) and a.spot.x == -b.spot.x and a.spot.y == b.spot.y
       }
+    }
+  }
+}
+
+// Rows and columns stay straight, whether or not they're named as ranks.
+spec fn rounds_alike(page: Page) -> Bool {
+  every a in page.entries {
+    every b in page.entries {
+      (a.marcher.position.x.abs() != b.marcher.position.x.abs() or a.spot.x.abs() == b.spot.x.abs())
+        and (a.marcher.position.x != b.marcher.position.x
+          or a.direction.across == b.direction.across)
+        and (a.marcher.position.y != b.marcher.position.y or a.direction.deep == b.direction.deep)
     }
   }
 }
