@@ -2,6 +2,7 @@ import ./drill { Drill }
 import ./field { Steps }
 import ./helpers { grid_of }
 import ./rank { unevenness }
+import ./rank_model { Model }
 
 // Each row is "x,y,ranks", and gets a performer of its own.
 fn set_of(rows: [Text]) -> Formation {
@@ -61,6 +62,16 @@ test "a rank that plain rounding keeps isn't given up for a longer one" {
     == [6, 8, 9, 10, 12, 0, 3, 6]
 }
 
+test "of two ranks that can't both be even, the longer is kept, or else the first" {
+  // Plain rounding breaks all three. The first needs 6.4 to go to 7, and the others need 6.
+  up: List<Steps> = [6.4, 7.7, 9, 10.3, 11.6]
+  down: List<Steps> = [6.4, 8.1, 9.8, 11.5, 13.2]
+  longer: List<Steps> = [6.4, 8.2, 10, 11.8, 13.6, 15.4]
+  expect whole_steps([("a", up), ("b", longer)]) == [6, 8, 9, 10, 12, 6, 8, 10, 12, 14, 16]
+  expect whole_steps([("a", up), ("b", down)]) == [7, 8, 9, 10, 11, 7, 8, 10, 12, 13]
+  expect whole_steps([("b", down), ("a", up)]) == [6, 8, 10, 12, 14, 6, 8, 9, 10, 12]
+}
+
 test "a file counts from one landmark where two would make it uneven" {
   grid = grid_of(:high_school, 0.25)
   set = set_of(["0,10,f", "0,12,f", "0,14,f", "0,16,f", "4,16,", "4,18,"])
@@ -76,41 +87,6 @@ test "a file counts from one landmark where two would make it uneven" {
       "16 steps behind the front sideline",
       "10.5 steps in front of the front hash",
     ]
-}
-
-// The model: the marks that the rules allow for a coordinate, in ticks, found by trying them all.
-fn allowed_marks(is_across: Bool, coordinate: Int) -> List<Int> {
-  step = 9_000_000
-  hash = 640 * 400_000
-  var marks = List<Int>()
-  for count in -60..=60 {
-    if is_across or coordinate <= hash { marks.push(count * step) }
-    if not is_across and coordinate > 0 { marks.push(hash + count * step) }
-  }
-
-  marks.filter(mark => (mark - coordinate).abs() < step)
-}
-
-// Whether some mark for each coordinate makes all the ranks even. `chosen` has the marks so far.
-fn is_possible(is_across: Bool, ranks: [List<Int>], chosen: Map<Int, Int>) -> Bool {
-  for rank in ranks {
-    for at, coordinate in rank {
-      if not chosen.has(coordinate) {
-        return allowed_marks(is_across, coordinate).any(mark => {
-          var more = copy chosen
-          more[coordinate] = mark
-          if is_across { more[-coordinate] = -mark }
-          is_possible(is_across, ranks, more)
-        })
-      }
-
-      if at >= 2 and chosen[coordinate] + chosen[rank[at - 2]] != 2 * chosen[rank[at - 1]] {
-        return false
-      }
-    }
-  }
-
-  true
 }
 
 // These are tenths of a step, and are few enough that ranks often share a coordinate.
@@ -142,5 +118,6 @@ test "ranks all come out even exactly when a full search says that they can" (
   })
 
   expect set.ranks.all(rank => unevenness(rank.members.map(member => sent_to[member.index])) == 0)
-    == is_possible(is_across, coordinates, Map())
+    == Model(if is_across { :across } else { :deep }, :high_school, 1)
+      .can_all_be_even(coordinates, Map())
 }
