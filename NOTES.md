@@ -20,6 +20,7 @@
 - A rank is even in the drill if its gaps differ by at most 0.02 step on each axis, which allows for a drill written to two places. On a sheet, its gaps have to be equal.
 - Each axis is evened separately, so a diagonal may be even on one and not the other.
 - When ranks can't all be even, those that plain rounding keeps even come first, then longer ones, then the file's order. Holds and mirrored pairs come before any rank.
+- Of the ways to even a rank, the best has the fewest of its members counting from their farther landmark, and then the least total error. A rank may settle for another to make room for a hold or another rank.
 - In a set, everyone at the same distance from midfield is rounded alike, and so is everyone at the same depth. So evening a rank can adjust a marcher who isn't in it.
 - Halfway between two marks, a marcher goes outward or back. Halfway between two lines, they count from the one toward midfield or the front.
 - Positions may be off the field, up to 10,000 steps on each axis. They count from the goal line or the sideline.

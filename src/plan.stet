@@ -216,12 +216,19 @@ fn even_layouts(grid: Grid, axis: Axis, coordinates: [Int]) -> List<Choices> {
     }
   }
 
-  layouts.sorted_by(
-    layout => (
-      layout.count((_, choice) => choice.is_far_landmark),
-      layout.map((key, choice) => (mark_of(grid, axis, key, choice) - key).abs()).sum(),
-    )
-  )
+  layouts.sorted_by(layout => cost_of(grid, axis, coordinates, layout))
+}
+
+// This goes by the marchers and not by the layout's keys, since several of them can share a key.
+fn cost_of(grid: Grid, axis: Axis, coordinates: [Int], layout: Choices) -> (Int, Int) {
+  var far_landmarks = 0, error = 0
+  for coordinate in coordinates {
+    choice = choice_at(layout, key_of(axis, coordinate))
+    if choice.is_far_landmark { far_landmarks += 1 }
+    error += (mark_of(grid, axis, coordinate, choice) - coordinate).abs()
+  }
+
+  (far_landmarks, error)
 }
 
 // Where several choices reach a mark, this always takes the first, so two layouts that agree on a

@@ -1,8 +1,10 @@
+import random
 import ./drill { Drill }
 import ./field { Steps }
 import ./helpers { grid_of }
+import ./legacy { Level }
 import ./rank { unevenness }
-import ./rank_model { Model }
+import ./rank_model { Model, has_equal_gaps }
 
 // Each row is "x,y,ranks", and gets a performer of its own.
 fn set_of(rows: [Text]) -> Formation {
@@ -87,6 +89,60 @@ test "a file counts from one landmark where two would make it uneven" {
       "16 steps behind the front sideline",
       "10.5 steps in front of the front hash",
     ]
+}
+
+// The depths in the words that a rank's members get, on a high-school field at a quarter step.
+fn depths(ys: [Steps]) -> List<Text> {
+  grid = grid_of(:high_school, 0.25)
+  set = set_of(List.filled_by(ys.size, at => "{2 * at},{ys[at]},r"))
+  plan = Plan().next(grid, [], set)
+  set.marchers.map(marcher => plan.direction(grid, marcher.position).wording(grid.field).deep)
+}
+
+test "a rank counts from the landmark that most of it is nearest, even if the other is more exact" {
+  expect depths([14, 16, 18]) == [
+    "14.5 steps in front of the front hash",
+    "12.5 steps in front of the front hash",
+    "10.5 steps in front of the front hash",
+  ]
+}
+
+test "marchers at one depth each count toward the choice of a landmark" {
+  // Halfway from the sideline to the hash is 14.222.
+  expect depths([14.22, 14.23, 14.23, 14.23]).all(words => words.ends_with("front hash"))
+  expect depths([14.22, 14.22, 14.22, 14.23]).all(words => words.ends_with("front sideline"))
+}
+
+test "a lone rank has the fewest marchers on their farther landmark, and then the least error" {
+  level = each(Level.all)
+  fraction: Steps = each(1, 0.25, 0.1)
+  axis = each(Axis.all)
+  grid = grid_of(level, fraction)
+  model = Model(axis, level, fraction)
+  var rng = random.new(1), evened = 0
+  for _ in 0..300 {
+    // In thousandths of a step. It's near midfield or halfway between two landmarks, and wobbles.
+    line = rng.below(3)
+    halfway = (model.landmarks[line] + model.landmarks[line + 1]) / 2 / 9000
+    gap = if rng.below(3) == 0 { 0 } else { rng.below(2500) }
+    start = (if axis == :deep { halfway } else { 500 * rng.below(2) }) - rng.below(4 * gap + 10)
+    var rows = List<Text>()
+    for at in 0..3 + rng.below(4) {
+      steps = Steps.units((start + at * gap + 10 * rng.below(2)) * 1000)
+      rows.push(if axis == :across { "{steps},{3 * at},r" } else { "{3 * at},{steps},r" })
+    }
+
+    set = set_of(rows)
+    rank = set.marchers.map(marcher => marcher.position.along(axis))
+    least = model.least_cost(rank) else continue
+    marks = spots(grid, set).map(spot => spot.along(axis))
+    expect has_equal_gaps(marks)
+    expect model.cost(rank, Map.of_pairs(List.filled_by(rank.size, at => (rank[at], marks[at]))))
+      == least
+    evened += 1
+  }
+
+  expect evened >= 100
 }
 
 // These are tenths of a step, and are few enough that ranks often share a coordinate.

@@ -91,3 +91,18 @@ pub fn Model.evened(self, ranks: [List<Int>], held: Marks) -> List<Bool> {
 
   is_even
 }
+
+// How many of a rank's members have a mark that's only reached from their farther landmark, and the
+// sum of their errors. Less is better.
+pub fn Model.cost(self, rank: [Int], marks: Marks) -> (Int, Int) {
+  far = rank.count(coordinate => {
+    not @marks_from(@lines_for(coordinate)[0], coordinate).has(marks[coordinate])
+  })
+
+  (far, rank.sum(coordinate => (marks[coordinate] - coordinate).abs()))
+}
+
+// Returns none if the rank can't be even.
+pub fn Model.least_cost(self, rank: [Int]) -> (Int, Int)? {
+  @even_ways(rank, Map()).map(marks => @cost(rank, marks)).min()
+}
