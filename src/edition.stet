@@ -22,6 +22,8 @@ pub fn Entry.error(self, axis: Axis) -> Int {
 }
 
 pub fn Entry.is_wrong(self, fraction: Fraction) -> Bool {
+  claim result == (max(@error(:across), @error(:deep)) >= ticks(fraction.size))
+
   Axis.all.any(axis => not fraction.covers(@spot.along(axis), @marcher.position.along(axis)))
 }
 

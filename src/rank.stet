@@ -30,6 +30,12 @@ pub fn Rank.unevenness(self) -> Int { unevenness(@members.map(member => member.p
 
 // How much the largest gap between neighbors exceeds the smallest, on the axis where that's worse.
 pub fn unevenness(points: [Point]) -> Int {
+  claim result >= 0
+  claim (result == 0) == every at in 2..points.size {
+    points[at].x - points[at - 1].x == points[1].x - points[0].x
+      and points[at].y - points[at - 1].y == points[1].y - points[0].y
+  }
+
   max(spread(gaps(points.map(point => point.x))), spread(gaps(points.map(point => point.y))))
 }
 

@@ -8,16 +8,15 @@ import ./field { Axis, ticks_per_step }
 import ./rounding { Fraction }
 import ./sheet { Sheet }
 
-pub fn sheets(all: [Sheet]) -> Text {
-  all
-    .map(sheet => "Performer {sheet.performer}\n{unicode.format_table(sheet_rows(sheet), [])}")
-    .join("\n")
-}
+pub fn sheets(all: [Sheet]) -> Text { all.map(sheet => sheet_text(sheet)).join("\n") }
 
-fn sheet_rows(sheet: Sheet) -> List<List<Text>> {
-  claim result.size == 1 + sheet.lines.size
-  claim every at, line in sheet.lines {
-    result[1 + at] == [line.set, line.wording.across, line.wording.deep]
+fn sheet_text(sheet: Sheet) -> Text {
+  claim any unicode.format_table(rows, _) returned table_text {
+    result == "Performer {sheet.performer}\n{table_text}"
+      and rows.size == 1 + sheet.lines.size
+      and every at, line in sheet.lines {
+        rows[1 + at] == [line.set, line.wording.across, line.wording.deep]
+      }
   }
 
   var rows: List<List<Text>> = [["Set", "Side to side", "Front to back"]]
@@ -25,7 +24,7 @@ fn sheet_rows(sheet: Sheet) -> List<List<Text>> {
     rows.push([line.set, line.wording.across, line.wording.deep])
   }
 
-  rows
+  "Performer {sheet.performer}\n{unicode.format_table(rows, [])}"
 }
 
 // A line for each half of a direction that leads somewhere else on the new sheet.
