@@ -19,6 +19,17 @@ pub type Drill { pub readonly sets: List<Formation>, pub readonly performers: Li
     every marcher in set.marchers { @performers.has(marcher.performer) }
   }
 
+  // A rank's members are marchers of its set, where they stand.
+  claim every set in @sets {
+    every rank in set.ranks { are_among(rank.members, set.marchers) }
+  }
+
+spec fn are_among(members: [Member], marchers: [Marcher]) -> Bool {
+  every member in members {
+    member.index < marchers.size and marchers[member.index].position == member.position
+  }
+}
+
 // Names are printed as they are, so they mustn't be able to break a line or control a terminal.
 type Name = Text
   where not it.is_blank() and not it.chars.any(c => c.is_unsafe_to_print()),
@@ -74,6 +85,7 @@ pub fn Drill.read(text: Str) -> Drill {
 }
 
 fn formation_of(name: Str, rows: [Row]) -> Formation {
+  claim every rank in result.ranks { are_among(rank.members, result.marchers) }
   claim result.name == name and result.marchers.size == rows.size
   claim every index, row in rows {
     result.marchers[index] == Marcher { performer: row.performer, position: Point(row.x, row.y) }
@@ -81,9 +93,14 @@ fn formation_of(name: Str, rows: [Row]) -> Formation {
 
   var marchers = List<Marcher>(), ranks = Map<Text, List<Member>>()
   for index, row in rows {
+    invariant marchers.size == index
+    invariant every _, members in ranks { are_among(members, marchers) }
+
     position = Point(row.x, row.y)
     marchers.push(Marcher { performer: row.performer, position })
     for rank in rank_names(row) {
+      invariant every _, members in ranks { are_among(members, marchers) }
+
       ranks.get_or_insert(rank, []).push(Member { index, position })
     }
   }

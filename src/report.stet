@@ -2,9 +2,10 @@
 import unicode
 import ./comparison { Pairing }
 import ./distortion { Distortion, unevenness_on }
-import ./drill { Drill }
+import ./drill { Drill, Formation }
 import ./edition { Page }
 import ./field { Axis, ticks_per_step }
+import ./rank as ranks { Rank }
 import ./rounding { Fraction }
 import ./sheet { Sheet }
 
@@ -108,28 +109,59 @@ fn measures(distortion: Distortion) -> List<(Text, Text)> {
 
 // Each rank that's uneven anywhere, with how much its gaps differ.
 fn uneven_ranks(drill: Drill, older: [Page], newer: [Page]) -> Text {
+  require newer.size == drill.sets.size
+
+  // The director sees every rank that's uneven on the new sheets.
+  claim every at, set in drill.sets {
+    every rank in set.ranks {
+      if unevenness_on(newer[at], rank) > 0 {
+        any unicode.format_table(rows, _) returned table_text {
+          result == "\n{table_text}" and has_row_for(rows, set, rank)
+        }
+      }
+    }
+  }
+
   var rows: List<List<Text>> = [["Set", "Uneven rank", "Drill", "Old", "New"]]
   for at, set in drill.sets {
-    for rank in set.ranks {
-      lengths = [
-        if rank.is_even() { 0 } else { rank.unevenness() },
-        unevenness_on(older[at], rank),
-        unevenness_on(newer[at], rank),
-      ]
+    invariant rows.size >= 1
+    invariant every done in 0..at {
+      lists_uneven(rows, drill.sets[done], drill.sets[done].ranks, newer[done])
+    }
 
-      if lengths.any(length => length > 0) {
-        var row: List<Text> = [set.name, rank.name]
-        for length in lengths {
-          row.push(if length == 0 { "even" } else { steps_text(length) })
-        }
+    for index, rank in set.ranks {
+      invariant rows.size >= 1
+      invariant every done in 0..at {
+        lists_uneven(rows, drill.sets[done], drill.sets[done].ranks, newer[done])
+      }
 
-        rows.push(row)
+      invariant lists_uneven(rows, set, set.ranks[..index], newer[at])
+
+      in_drill = if rank.is_even() { 0 } else { rank.unevenness() }
+      on_old = unevenness_on(older[at], rank)
+      on_new = unevenness_on(newer[at], rank)
+      if in_drill > 0 or on_old > 0 or on_new > 0 {
+        rows.push([set.name, rank.name, gaps_text(in_drill), gaps_text(on_old), gaps_text(on_new)])
       }
     }
   }
 
   if rows.size == 1 { return "" }
   "\n{unicode.format_table(rows, [:left, :left, :right, :right, :right])}"
+}
+
+spec fn lists_uneven(rows: [List<Text>], set: Formation, checked: [Rank], page: Page) -> Bool {
+  every rank in checked {
+    if unevenness_on(page, rank) > 0 { has_row_for(rows, set, rank) }
+  }
+}
+
+spec fn has_row_for(rows: [List<Text>], set: Formation, rank: Rank) -> Bool {
+  any at in 1..rows.size { rows[at].get(0) == set.name and rows[at].get(1) == rank.name }
+}
+
+fn gaps_text(unevenness: Int) -> Text {
+  if unevenness == 0 { "even" } else { steps_text(unevenness) }
 }
 
 type ShownSteps = Decimal(3)
