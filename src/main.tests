@@ -1,5 +1,6 @@
 // These tests run the real main and the real C code on a simulated machine.
 import server/scenarios { CommandResult, run_command }
+import ./legacy { Wording }
 
 // Runs a test's commands on a machine that has this drill in the file d.csv.
 fn with_file(text: Str, scene: fn()) {
@@ -210,6 +211,93 @@ test "distortion is measured on both editions" with scenarios {
     """
   with_file(drill, () => {
     expect run_command("distortion d.csv --fraction 1") == CommandResult { stdout: measured }
+  })
+}
+
+// The new sheets even the first file by counting C from the sideline. C then holds, which leaves
+// the second file uneven, though the old sheets have it even. Set 2 also has two shared spots.
+const files = """
+  set,performer,x,y,rank
+  1,A,-16.1,12,first
+  1,B,-16.1,14,first
+  1,C,-16.1,16,first
+  2,C,-16.1,16,second
+  2,D,-16.1,24,second
+  2,E,-16.1,32,second
+  2,L,-16.1,40,second
+  2,F,-40,0,
+  2,G,-40.1,0,
+  2,H,-48,0,
+  2,I,-48,0,
+  2,J,-56,0,
+  2,K,-56.25,0,
+  """
+
+test "a change of an inch from front to back is compared and reprinted" with scenarios {
+  comparison = """
+    Set  Performer  Old sheet                              Off by  New sheet                           Off by
+    1    C          12.5 steps in front of the front hash   0.056  16 steps behind the front sideline   0.000
+    2    C          12.5 steps in front of the front hash   0.056  16 steps behind the front sideline   0.000
+
+    Directions: 13. Moved: 2. Only reworded: 0.
+
+    """
+  list = """
+    Performer  Wrong in sets  Adjusted in sets
+    C          -              1, 2
+
+    Reprints: 1 of 12.
+
+    """
+  with_file(files, () => {
+    expect run_command("compare d.csv").stdout == comparison
+    expect run_command("reprints d.csv").stdout == list
+  })
+}
+
+test "a rank that's uneven by an inch, on just one edition, is counted and listed" with scenarios {
+  measured = """
+    Rounded to 1/4 step                   Old      New
+    Worst error, side to side           0.100    0.100
+    Worst error, front to back          0.056    0.056
+    Mean error, side to side            0.062    0.062
+    Mean error, front to back           0.021    0.013
+    Wrong directions                  0 of 13  0 of 13
+    Mirrored pairs split               0 of 0   0 of 0
+    Even ranks made uneven             1 of 2   1 of 2
+    Spots with more than one marcher        2        2
+
+    Set  Uneven rank  Drill    Old    New
+    1    first         even  0.056   even
+    2    second        even   even  0.056
+
+    """
+  with_file(files, () => { expect run_command("distortion d.csv").stdout == measured })
+}
+
+test "whether an old direction is wrong or adjusted goes by the chosen fraction" with scenarios {
+  (x, fraction, row) = each(
+    ("0.1", "1/10", "A          1              -"),  // It's off by 0.2.
+    ("-10.5", "1", "A          -              1"),   // It's off by 0.5.
+  )
+
+  with_drill("1,A,{x},0", () => {
+    expect run_command("reprints d.csv --fraction {fraction}").stdout.lines()[1] == row
+  })
+}
+
+test "old words that can't be read stop a report, and not just leave it short" with scenarios {
+  command = each("sheets --reprints", "compare", "distortion", "reprints")
+  with_drill(pair, () => {
+    Legacy.directions.answer_next(Wording {
+      across: "Side 1: on the 55",
+      deep: "on the front hash",
+    })
+
+    expect run_command("{command} d.csv") == CommandResult {
+      exit_code: 4,
+      stderr: "coords: can't read the older module's words: Side 1: on the 55; on the front hash\n",
+    }
   })
 }
 

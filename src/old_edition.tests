@@ -14,6 +14,17 @@ test "the longest directions fit the older module's buffers" {
   expect pages[0].entries[0].spot == pages[0].entries[0].marcher.position
 }
 
+// The older module's ties turn on the last bit, so a position that's off by one would misquote it.
+test "the older module gets the very numbers that are written in the drill" {
+  rows = List.filled_by(500, at => "{Steps.units((at - 250) * 50_000)}")
+  drill = drill_of(rows.map(steps => "1,P{steps},{steps},{steps}").join("\n"))
+  _ = old_edition(:college, grid_of(:college, 0.1), drill)
+  for at, steps in rows {
+    given = Legacy.directions.calls[at].args
+    expect steps.to_float() == given.x and steps.to_float() == given.y
+  }
+}
+
 type Coordinate = Steps where -10_000 <= it <= 10_000
 type Power = Int where 0 <= it <= 6
 

@@ -11,6 +11,8 @@ test "a rank is even if its gaps match on both axes" {
   expect rank_of([Point(0, 0), Point(2.33, -1), Point(4.67, -2), Point(7, -3)]).is_even()
   expect rank_of([Point(0, 0)]).is_even()
   expect not rank_of([Point(0, 0), Point(2, 0), Point(4.03, 0)]).is_even()
+  expect rank_of([Point(0, 0), Point(2, 0), Point(4.02, 0)]).is_even()
+  expect not rank_of([Point(0, 0), Point(2, 0), Point(4.020001, 0)]).is_even()
   expect not rank_of([Point(0, 0), Point(2, 1), Point(4, 0)]).is_even()
 }
 
