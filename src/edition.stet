@@ -76,6 +76,7 @@ pub fn new_edition(grid: Grid, drill: Drill) -> List<Page> {
     }
 
     before: [Marcher] = if at == 0 { [] } else { drill.sets[at - 1].marchers }
+    spec earlier_plan = plan
     plan = plan.next(grid, before, set)
     prove every axis: Axis {
       every key: Int {
@@ -85,6 +86,14 @@ pub fn new_edition(grid: Grid, drill: Drill) -> List<Page> {
 
     page = new_page(grid, set, plan)
     prove is_nearest_outside_ranks(grid, drill.sets, at, page)
+
+    // A holder was in the set before, where the earlier plan gave them the same direction.
+    prove every entry in page.entries {
+      if before.has(entry.marcher) {
+        entry.direction == earlier_plan.direction(grid, entry.marcher.position)
+      }
+    }
+
     prove if at > 0 { keeps_holds(pages[at - 1], page) }
     pages.push(page)
   }

@@ -124,17 +124,11 @@ fn uneven_ranks(drill: Drill, older: [Page], newer: [Page]) -> Text {
 
   var rows: List<List<Text>> = [["Set", "Uneven rank", "Drill", "Old", "New"]]
   for at, set in drill.sets {
-    invariant rows.size >= 1
     invariant every done in 0..at {
       lists_uneven(rows, drill.sets[done], drill.sets[done].ranks, newer[done])
     }
 
     for index, rank in set.ranks {
-      invariant rows.size >= 1
-      invariant every done in 0..at {
-        lists_uneven(rows, drill.sets[done], drill.sets[done].ranks, newer[done])
-      }
-
       invariant lists_uneven(rows, set, set.ranks[..index], newer[at])
 
       in_drill = if rank.is_even() { 0 } else { rank.unevenness() }

@@ -71,8 +71,6 @@ proof fn one_line_for_first_sets(drill: Drill, pages: [Page], performer: Text, c
     at = count - 1
     one_line_for_first_sets(drill, pages, performer, at)
     one_line_for_a_set(drill.sets[at], pages[at].entries, performer)
-    prove own_lines(performer, pages[..count])
-      == own_lines(performer, pages[..at]) + lines_from(performer, pages[at].set, pages[at].entries)
     prove sets_with(performer, drill.sets[..count])
       == sets_with(performer, drill.sets[..at])
         + if is_in(performer, drill.sets[at]) { [drill.sets[at].name] } else { [] }
@@ -86,7 +84,5 @@ proof fn one_line_for_a_set(set: Formation, entries: [Entry], performer: Text) {
   claim lines_from(performer, set.name, entries).map(line => line.set)
     == if is_in(performer, set) { [set.name] } else { [] }
 
-  prove every at, entry in entries { entry.marcher == set.marchers[at] }
   prove entries.all_distinct(entry => entry.marcher.performer)
-  prove entries.count(entry => entry.marcher.performer == performer) <= 1
 }
