@@ -138,6 +138,12 @@ fn output_of(options: Options, grid: Grid, drill: Drill, newer: [Page]) -> Text 
     }
   }
 
+  claim if succeeds and options.command is :distortion(_) {
+    any report.uneven_ranks(measured, _, pages) returned text {
+      measured == drill and pages == newer and result.ends_with(text)
+    }
+  }
+
   level = options.field
   match options.command {
     :sheets(_, wanted) =>
