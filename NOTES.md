@@ -4,6 +4,8 @@
 - **Does "within the chosen fraction" mean the whole fraction, or half of it?** The whole. Distances are multiples of the fraction, and go to the nearest one unless the other neighbor keeps a rank even. That slack is what makes even ranks possible.
 - **Are mirrored positions in different sets a pair?** No. The rule is kept within each set, since tying sets together would let a rank in one set bend a rank in another.
 - **Who needs a reprint?** Anyone whose old sheet leads to a different spot than the new one in some set, even if the old spot was close enough. The old sheets are taken to be from the same drill, field and fraction.
+- **May a marcher who stands exactly on a hash or sideline count from the next line behind them?** No, only from the one that they're on or the one in front. So a college file at depths 32, 44 and 56 is left uneven by a twelfth of a step, though counting all three from the back hash would even it.
+- **Does a hold last across a set that the performer is missing from?** No. When they return they're rounded anew, so a rank can give them another direction for the same position.
 
 ## Rules that must always hold
 1. Following my printed direction puts me within the chosen fraction of a step of my position, on each axis.
