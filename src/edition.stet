@@ -59,7 +59,7 @@ pub fn new_edition(grid: Grid, drill: Drill) -> List<Page> {
 
   var pages = List<Page>(), plan = Plan()
   for at, set in drill.sets {
-    invariant pages.size == at
+    invariant pages.size == at  // So the last page is that of the set before.
     invariant every done in 1..at { keeps_holds(pages[done - 1], pages[done]) }
     invariant every done, page in pages { is_nearest_outside_ranks(grid, drill.sets, done, page) }
     invariant every axis: Axis {
