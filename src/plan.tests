@@ -145,6 +145,31 @@ test "a lone rank has the fewest marchers on their farther landmark, and then th
   expect evened >= 100
 }
 
+// A rank of three, by the depth of its middle and its gap. Each gets a part of the field to itself.
+fn trios(depths: [(Steps, Steps)]) -> Formation {
+  var rows = List<Text>()
+  for at, (middle, gap) in depths {
+    for place in -1..=1 { rows.push("{4 * at + place},{middle + gap * place},{at}") }
+  }
+
+  set_of(rows)
+}
+
+fn even_ranks(grid: Grid, set: Formation) -> List<Bool> {
+  sent_to = spots(grid, set)
+  set.ranks.map(rank => unevenness(rank.members.map(member => sent_to[member.index])) == 0)
+}
+
+test "a row of forty trios that each lean a little further is planned in a moment" {
+  // Most can be evened in two ways, and the last three can't until the shared depth is rounded
+  // anew.
+  leaning =
+    List.filled_by(40, at => (Steps.units(12_200_000), Steps.units(1_010_000 + 30_000 * at)))
+  conflicting: List<(Steps, Steps)> = [(12.2, 4.1), (3.1, 5), (22.3, 10.1)]
+  expect even_ranks(grid_of(:high_school, 0.25), trios(leaning + conflicting))
+    .all(is_even => is_even)
+}
+
 // These are tenths of a step, and are few enough that ranks often share a coordinate.
 type Start = Int where 0 <= it <= 30
 type Gap = Int where 1 <= it <= 12
