@@ -170,6 +170,58 @@ test "a row of forty trios that each lean a little further is planned in a momen
     .all(is_even => is_even)
 }
 
+// Trios in front of a high-school hash, each of which shares its middle or an end with an earlier
+// one. So they form stars and chains, along which a change of landmark has to spread. The last
+// two reach past the hash and the sideline, and pull that change both ways.
+fn linked_trios(edit rng: random.Rng, count: Int, fraction: Steps) -> Formation {
+  // In thousandths of a step.
+  mark = fraction.units / 1000
+  reach = 1 + rng.below(count)
+  var trios_so_far = List<(Int, Int)>(), depths: List<Int> = [9500 + rng.below(3000)]
+  while trios_so_far.size < count {
+    link = depths[depths.size - 1 - rng.below(min(reach, depths.size))]
+    gap = 100 + rng.below(4000)
+    middle = link + gap * (rng.below(3) - 1)
+    trio: List<Int> = [middle - gap, middle, middle + gap]
+
+    // Keep those that plain rounding leaves even, and that have two ways to count from the hash.
+    from_sideline = trio.map(depth => (depth + mark / 2) / mark)
+    from_hash = trio.map(depth => (depth - 28_444).floor_div(mark))
+    if trio[0] > 0
+        and trio[2] < 14_000
+        and has_equal_gaps(from_sideline)
+        and not has_equal_gaps(from_hash) {
+      trios_so_far.push((middle, gap))
+      for depth in trio { depths.push_unique(depth) }
+    }
+  }
+
+  last = depths[depths.size - 1]
+  trios_so_far.push((last - 8000, 8000))
+  trios_so_far.push((depths[0] + 10_000, 10_000))
+  trios(trios_so_far.map(((middle, gap)) => (Steps.units(middle * 1000), Steps.units(gap * 1000))))
+}
+
+test "a few linked trios come out as a full search says" {
+  fraction: Steps = each(1, 0.25, 0.1)
+  var rng = random.new(u64(fraction.units))
+  for _ in 0..100 {
+    set = linked_trios(edit rng, 2 + rng.below(7), fraction)
+    ranks = set.ranks.map(rank => rank.members.map(member => member.position.y))
+    expect even_ranks(grid_of(:high_school, fraction), set)
+      == Model(:deep, :high_school, fraction).evened(ranks, Map())
+  }
+}
+
+test "a whole band of linked trios is planned in a moment, and no even one is spoiled" {
+  fraction: Steps = each(1, 0.25, 0.1)
+  var rng = random.new(u64(fraction.units))
+  for _ in 0..100 {
+    set = linked_trios(edit rng, 150, fraction)
+    expect even_ranks(grid_of(:high_school, fraction), set)[..150].all(is_even => is_even)
+  }
+}
+
 // These are tenths of a step, and are few enough that ranks often share a coordinate.
 type Start = Int where 0 <= it <= 30
 type Gap = Int where 1 <= it <= 12
