@@ -110,8 +110,16 @@ fn Line.is_even_under(self, choices: Choices) -> Bool {
   @layouts.any(layout => layout.all((key, choice) => choice_at(choices, key) == choice))
 }
 
-fn agrees(layout: Choices, fixed: Choices) -> Bool {
-  layout.all((key, choice) => not fixed.has(key) or fixed.get(key) == choice)
+fn first_clash(layout: Choices, fixed: Choices) -> Int? {
+  for key, choice in layout {
+    if fixed.has(key) and fixed.get(key) != choice { return key }
+  }
+
+  none
+}
+
+fn is_part_of(part: Choices, whole: Choices) -> Bool {
+  part.all((key, choice) => whole.get(key) == choice)
 }
 
 fn overlaid(take below: Choices, above: Choices) -> Choices {
@@ -147,7 +155,11 @@ fn plan_axis(grid: Grid, axis: Axis, set: Formation, held: Choices) -> Choices {
     invariant every key, _ in choices { held.has(key) or has_even_rank_at(set, axis, key) }
 
     kept.push(line)
-    if repaired(kept, choices, held) is some(better) { choices = better } else { _ = kept.pop() }
+    var dead_ends = List<Choices>()
+    match repaired(kept, choices, held, edit dead_ends) {
+      :even(better) => choices = better
+      :dead_end(_) => _ = kept.pop()
+    }
   }
 
   choices
@@ -165,12 +177,21 @@ fn can_become_uneven(coordinates: [Int]) -> Bool {
   coordinates.size > 2 and coordinates.any(coordinate => coordinate != coordinates[0])
 }
 
-// Changes `choices` until all the lines are even, leaving `fixed` as it is, or returns none if that
-// can't be done. It only visits lines that a change upsets, and takes the one with the fewest ways
-// out first, so a dead end shows up before there's much to undo.
-fn repaired(lines: [Line], choices: Choices, fixed: Choices) -> Choices? {
-  claim if includes(choices, fixed) and result is some(found) { includes(found, fixed) }
-  claim if result is some(found) {
+// A dead end is some choices that leave no way to make all the lines even, whatever the others are.
+type Repair = even(Choices) | dead_end(Choices)
+
+// Changes `choices` until all the lines are even, leaving `fixed` as it is, or returns the part of
+// `fixed` that prevents it. It only visits lines that a change upsets, and takes the one with the
+// fewest ways out first, so a dead end shows up before there's much to undo. Remembering dead ends
+// saves it from searching one again for each layout of each line that has nothing to do with it.
+fn repaired(
+  lines: [Line],
+  choices: Choices,
+  fixed: Choices,
+  edit dead_ends: List<Choices>,
+) -> Repair {
+  claim if includes(choices, fixed) and result is :even(found) { includes(found, fixed) }
+  claim if result is :even(found) {
     every key, _ in found {
       choices.has(key) or any line in lines {
         any layout in line.layouts { layout.has(key) }
@@ -178,18 +199,32 @@ fn repaired(lines: [Line], choices: Choices, fixed: Choices) -> Choices? {
     }
   }
 
-  ways_out = lines
-    .filter(line => not line.is_even_under(choices))
-    .map(line => line.layouts.filter(layout => agrees(layout, fixed)))
-  fewest = ways_out.min_by(layouts => layouts.size) else return choices
-  for layout in fewest {
-    if repaired(lines, overlaid(copy choices, layout), overlaid(copy fixed, layout))
-        is some(found) {
-      return found
+  if dead_ends.last_where(known => is_part_of(known, fixed)) is some(known) {
+    return :dead_end(known)
+  }
+
+  upset = lines.filter(line => not line.is_even_under(choices))
+  line = upset.min_by(line => line.layouts.count(layout => first_clash(layout, fixed) is none))
+    else return :even(choices)
+
+  var blamed: Choices = Map()
+  for layout in line.layouts {
+    if first_clash(layout, fixed) is some(key) {
+      blamed[key] = fixed[key]
+      continue
+    }
+
+    tried = overlaid(copy choices, layout)
+    match repaired(lines, tried, overlaid(copy fixed, layout), edit dead_ends) {
+      :even(found) => return :even(found)
+      :dead_end(cause) => for key, choice in cause {
+        if fixed.has(key) { blamed[key] = choice }
+      }
     }
   }
 
-  none
+  dead_ends.push(blamed)
+  :dead_end(blamed)
 }
 
 spec fn only_moves(layout: Choices, axis: Axis, coordinates: [Int]) -> Bool {
