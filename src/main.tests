@@ -275,6 +275,14 @@ test "a rank that's uneven by an inch, on just one edition, is counted and liste
   with_file(files, () => { expect run_command("distortion d.csv").stdout == measured })
 }
 
+test "a pair is split if its distances differ, even where its spots are mirrored" with scenarios {
+  // The old sheets have these 4 steps outside the 45, and 4 steps inside the 40.
+  with_drill("1,A,-12,0\n1,B,12,0", () => {
+    expect run_command("distortion d.csv").stdout.lines()[6]
+      == "Mirrored pairs split              1 of 1  0 of 1"
+  })
+}
+
 test "whether an old direction is wrong or adjusted goes by the chosen fraction" with scenarios {
   (x, fraction, row) = each(
     ("0.1", "1/10", "A          1              -"),  // It's off by 0.2.
