@@ -18,6 +18,7 @@
 
 ## Other rules
 - Two marchers are on one spot if their directions lead to less than the fraction apart on both axes. Spots that are counted from different landmarks can be an inch apart without being equal.
+- `distortion` counts a mirrored pair as split if its distances differ, even where they lead to mirrored spots.
 - Only the new sheets' shared spots get a warning. The old sheets' are counted by `distortion`.
 - A rank is even in the drill if its gaps differ by at most 0.02 step on each axis, which allows for a drill written to two places. On a sheet, its gaps have to be equal.
 - Each axis is evened separately, so a diagonal may be even on one and not the other.

@@ -1,5 +1,6 @@
 // Measures how far an edition's read-back spots stray from the drill.
 import ./crowding { crowds }
+import ./direction { Direction }
 import ./drill { Drill }
 import ./edition { Entry, Page }
 import ./field { Axis, Point }
@@ -33,7 +34,7 @@ pub fn Distortion.of(fraction: Fraction, drill: Drill, pages: [Page]) -> Distort
   var wrong_directions = Tally {}, split_pairs = Tally {}, uneven_ranks = Tally {}
   for at, page in pages {
     for entry in page.entries { wrong_directions.add(entry.is_wrong(fraction)) }
-    for (one, two) in mirrored_spots(page.entries) { split_pairs.add(one != mirrored(two)) }
+    for (one, two) in mirrored_pairs(page.entries) { split_pairs.add(not one.mirrors(two)) }
     for rank in drill.sets[at].ranks {
       if rank.is_even() { uneven_ranks.add(unevenness_on(page, rank) > 0) }
     }
@@ -61,10 +62,10 @@ fn errors_along(axis: Axis, pages: [Page]) -> Errors {
 
 fn mirrored(point: Point) -> Point { Point { x: -point.x, y: point.y } }
 
-// Where each mirrored pair of positions is sent: side 1's spot, and then side 2's.
-fn mirrored_spots(entries: [Entry]) -> List<(Point, Point)> {
-  spots = Map.of(entries, entry => (entry.marcher.position, entry.spot))
-  spots.filter_map((position, spot) => {
-    if position.x < 0 { (spot, try spots.get(mirrored(position))) } else { none }
+// The directions for each mirrored pair of positions: side 1's, and then side 2's.
+fn mirrored_pairs(entries: [Entry]) -> List<(Direction, Direction)> {
+  directions = Map.of(entries, entry => (entry.marcher.position, entry.direction))
+  directions.filter_map((position, direction) => {
+    if position.x < 0 { (direction, try directions.get(mirrored(position))) } else { none }
   })
 }
