@@ -110,6 +110,27 @@ test "every crowd in every set gets a warning" with scenarios {
   })
 }
 
+test "a stray no-break space in a set's name doesn't hide a shared spot" with scenarios {
+  with_drill("1,A,8,0\n1\u{a0},B,8,0", () => {
+    outcome = run_command("sheets d.csv")
+    expect outcome.exit_code == 1 and outcome.stderr == "coords: on one spot in set 1: A, B\n"
+  })
+}
+
+test "a performer gets one whole sheet, however their accent was typed" with scenarios {
+  sheet = """
+    Performer Jos\u{e9}
+    Set  Side to side       Front to back
+    1    Side 2: on the 45  on the front sideline
+    2    Side 2: on the 40  on the front sideline
+
+    """
+  options = each("", "--performer Jos\u{e9}", "--performer Jose\u{301}")
+  with_drill("1,Jos\u{e9},8,0\n2,Jose\u{301},16,0", () => {
+    expect run_command("sheets d.csv {options}") == CommandResult { stdout: sheet }
+  })
+}
+
 // The old sheets send B to side 1, split C from D, and have other words for E's spot.
 const faults = "1,A,-2,0\n1,B,2,0\n1,C,-10.125,0\n1,D,10.125,0\n1,E,12,0\n2,B,3,0\n2,A,0,0"
 
