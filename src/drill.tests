@@ -1,3 +1,5 @@
+import random
+
 fn problem_with(text: Str) -> Text {
   _ = Drill.read(text) catch e { return "{e}" }
   "none"
@@ -41,4 +43,41 @@ test "a marcher can be in several ranks, or none, and each set has its own" {
   })
 
   expect described == ["front [1, 0], left [0, 2]", "front [0]"]
+}
+
+// Another way to type a name, which looks the same on a sheet.
+fn retyped(edit rng: random.Rng, name: Str) -> Text {
+  spaces: List<Text> = [" ", "  ", "\u{a0}", "\u{202f}", "\u{3000}"]
+  unseen: List<Text> = ["", "", "\u{ad}", "\u{200b}", "\u{200d}", "\u{2060}", "\u{feff}"]
+  var typed = ""
+  for c in " {name} ".chars {
+    typed.add(unseen[rng.below(unseen.size)])
+    typed.add(match c {
+      ' ' => spaces[rng.below(spaces.size)]
+      'é' if rng.below(2) == 0 => "e\u{301}"
+      else => "{c}"
+    })
+  }
+
+  typed
+}
+
+test "a drill is the same however its names are typed" (seed: u64) {
+  var rng = random.new(seed), plain = "set,performer,x,y,rank\n", typed = copy plain
+  for set in ["1", "Entrée 2"] {
+    for at, performer in ["T1", "José B", "Jose B"] {
+      plain.add("{set},{performer},{at},0,row 1;côté\n")
+      ranks = "{retyped(edit rng, "row 1")};{retyped(edit rng, "")};{retyped(edit rng, "côté")}"
+      typed.add("{retyped(edit rng, set)},{retyped(edit rng, performer)},{at},0,{ranks}\n")
+    }
+  }
+
+  drill = Drill.read(typed)
+  expect drill == Drill.read(plain)
+  expect drill.performers == ["T1", "José B", "Jose B"]
+}
+
+test "a name with nothing to see is blank" {
+  expect problem_with("set,performer,x,y\n1,{each("\u{a0}", "\u{200b}")},0,0")
+    == "performer: must be one line of text, and not blank, on line 2"
 }
