@@ -29,4 +29,5 @@
 - Positions may be off the field, up to 10,000 steps on each axis. They count from the goal line or the sideline.
 - A fraction has to be an exact decimal of up to six places, so 1/3 is refused.
 - Sets and performers are in the order in which the file first names them. A performer who's missing from a set has no line for it, and one who's in a set twice is refused.
+- Names that differ only in their spaces' kind or number, in invisible characters or in how an accent is encoded are one name, in the drill and after `--performer`. They're printed with single spaces and nothing invisible. Case counts, so sets 1a and 1A are two sets.
 - The older module's faults stay as they are, since it stands for the sheets that the band already has.

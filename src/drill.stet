@@ -1,6 +1,7 @@
 // A drill: where each performer stands in each set, as read from a CSV file.
 import csv
 import ./field { Point, Steps }
+import ./names { tidy }
 import ./rank { Member, Rank }
 
 pub data Marcher { performer: Text, position: Point }
@@ -30,9 +31,9 @@ spec fn are_among(members: [Member], marchers: [Marcher]) -> Bool {
   }
 }
 
-// Names are printed as they are, so they mustn't be able to break a line or control a terminal.
+// Names are printed, so they mustn't be able to break a line or control a terminal.
 type Name = Text
-  where not it.is_blank() and not it.chars.any(c => c.is_unsafe_to_print()),
+  where not tidy(it).is_empty() and not it.chars.any(c => c.is_unsafe_to_print()),
     "must be one line of text, and not blank"
 
 // This is some miles, and keeps sums of lengths far from overflowing.
@@ -70,7 +71,8 @@ pub fn Drill.read(text: Str) -> Drill {
       }
     }
 
-    row = reader.decode<Row>(options)
+    typed = reader.decode<Row>(options)
+    row = Row { ..typed, set: tidy(typed.set), performer: tidy(typed.performer) }
     if placed.has((row.set, row.performer)) {
       fail PlacedTwice { line: reader.line, set: row.set, performer: row.performer }
     }
@@ -111,8 +113,9 @@ fn formation_of(name: Str, rows: [Row]) -> Formation {
 fn rank_names(row: Row) -> List<Text> {
   var names = List<Text>()
   if row.rank is some(cell) {
-    for name in cell.split(';') {
-      if not name.is_blank() { names.push_unique(name.trim()) }
+    for typed in cell.split(';') {
+      name = tidy(typed)
+      if not name.is_empty() { names.push_unique(name) }
     }
   }
 

@@ -78,6 +78,6 @@ test "a drill is the same however its names are typed" (seed: u64) {
 }
 
 test "a name with nothing to see is blank" {
-  expect problem_with("set,performer,x,y\n1,{each("\u{a0}", "\u{200b}")},0,0")
+  expect problem_with("set,performer,x,y\n1,{each("\u{a0}", "\u{200b}", "\u{ad}")},0,0")
     == "performer: must be one line of text, and not blank, on line 2"
 }

@@ -10,6 +10,7 @@ import ./drill { Drill }
 import ./edition { Page, is_edition_of, new_edition }
 import ./field { Field }
 import ./legacy { Legacy, Level }
+import ./names { tidy }
 import ./old_edition { old_edition }
 import ./report
 import ./rounding { Fraction, Grid }
@@ -63,10 +64,12 @@ fn read_drill(file: cli.File) -> Drill {
 }
 
 spec fn is_asked_for(performer: Text, drill: Drill, names: [Text]) -> Bool {
-  drill.performers.has(performer) and (names.is_empty() or names.has(performer))
+  drill.performers.has(performer)
+    and (names.is_empty() or any name in names { tidy(name) == performer })
 }
 
-fn chosen_performers(drill: Drill, names: [Text]) -> List<Text> {
+fn chosen_performers(drill: Drill, typed: [Text]) -> List<Text> {
+  names = typed.map(name => tidy(name))
   if names.first_where(name => not drill.performers.has(name)) is some(unknown) {
     fail Failure { exit_code: bad_input, message: "the drill has no performer {unknown}" }
   }
