@@ -25,3 +25,8 @@ test "different words can lead to one spot" {
   // One is counted from the sideline and one from the hash, and they end up 1.25 inches apart.
   expect crowds_in(:high_school, 0.25, "1,A,0,14.2\n1,B,0,14.3") == ["A B"]
 }
+
+test "a crowd that straddles two landmarks' marks is one crowd, and not its parts as well" {
+  // They're sent to 14, 14.194 and 14.25, so only B is on one spot with both of the others.
+  expect crowds_in(:high_school, 0.25, "1,A,0,14\n1,B,0,14.3\n1,C,0,14.2") == ["A B C"]
+}
