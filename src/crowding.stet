@@ -18,6 +18,14 @@ pub spec fn is_crowded(fraction: Fraction, page: Page) -> Bool {
   }
 }
 
+spec fn are_separate(groups: [List<Text>]) -> Bool {
+  every i, group in groups {
+    every j, other in groups {
+      i == j or any performer in group { not other.has(performer) }
+    }
+  }
+}
+
 // Returns the performers at each spot that has more than one.
 pub fn crowds(fraction: Fraction, page: Page) -> List<List<Text>> {
   claim every i, a in page.entries {
@@ -35,6 +43,9 @@ pub fn crowds(fraction: Fraction, page: Page) -> List<List<Text>> {
     crowd.size > 1
       and any entry in page.entries { crowd == performers_at(fraction, page, entry.spot) }
   }
+
+  // No crowd is reported again, whole or in part.
+  claim are_separate(result)
 
   var found = List<List<Text>>()
   for entry in page.entries {
