@@ -17,7 +17,7 @@
 7. If my old sheet sends me anywhere but where the new one does, I'm on the reprint list.
 
 ## Other rules
-- Two marchers are on one spot if their directions lead to less than the fraction apart on both axes. Spots that are counted from different landmarks can be an inch apart without being equal.
+- Two marchers are on one spot if their directions lead to less than the fraction apart on both axes. Spots that are counted from different landmarks can be an inch apart without being equal. A warning names one marcher and everyone who's on one spot with them, unless another warning has them all.
 - `distortion` counts a mirrored pair as split if its distances differ, even where they lead to mirrored spots.
 - Only the new sheets' shared spots get a warning. The old sheets' are counted by `distortion`.
 - A rank is even in the drill if its gaps differ by at most 0.02 step on each axis, which allows for a drill written to two places. On a sheet, its gaps have to be equal.

@@ -53,8 +53,29 @@ pub fn crowds(fraction: Fraction, page: Page) -> List<List<Text>> {
     if crowd.size > 1 { found.push_unique(crowd) }
   }
 
-  found
+  without_parts(found)
 }
+
+// Leaves out each group that's all within another.
+fn without_parts(groups: [List<Text>]) -> List<List<Text>> {
+  claim are_separate(result)
+  claim every group in groups {
+    any kept in result { is_within(group, kept) }
+  }
+
+  claim every kept in result { groups.has(kept) }
+
+  var whole = List<List<Text>>()
+  for group in groups {
+    if whole.any(kept => is_within(group, kept)) { continue }
+    whole.retain(kept => not is_within(kept, group))
+    whole.push(group)
+  }
+
+  whole
+}
+
+fn is_within(group: [Text], other: [Text]) -> Bool { group.all(performer => other.has(performer)) }
 
 fn performers_at(fraction: Fraction, page: Page, spot: Point) -> List<Text> {
   page.entries
