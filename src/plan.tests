@@ -91,6 +91,21 @@ test "a file counts from one landmark where two would make it uneven" {
     ]
 }
 
+test "a file stays even when one of it stands exactly on a hash" {
+  // A college field's front hash is at 32, and its back hash at 53.333.
+  grid = grid_of(:college, 0.25)
+  set = set_of(["0,32,f", "0,44,f", "0,56,f"])
+  plan = Plan().next(grid, [], set)
+  expect set.marchers.map(
+    marcher => plan.direction(grid, marcher.position).wording(grid.field).deep
+  )
+    == [
+      "21.25 steps in front of the back hash",
+      "9.25 steps in front of the back hash",
+      "2.75 steps behind the back hash",
+    ]
+}
+
 // The depths in the words that a rank's members get, on a high-school field at a quarter step.
 fn depths(ys: [Steps]) -> List<Text> {
   grid = grid_of(:high_school, 0.25)
