@@ -185,6 +185,25 @@ test "a row of forty trios that each lean a little further is planned in a momen
     .all(is_even => is_even)
 }
 
+test "a file through a hash or sideline is as even as a full search can make it" {
+  // These are all the landmarks that a drill can put someone exactly on.
+  (level, line): (Level, Steps) =
+    each((:high_school, 0), (:college, 0), (:college, 32), (:pro, 0), (:pro, 47.6))
+  fraction: Steps = each(1, 0.25, 0.1)
+  grid = grid_of(level, fraction)
+  model = Model(:deep, level, fraction)
+  for fifths in 1..=250 {
+    gap = Steps.units(fifths * 200_000)
+    for place in -1..=1 {
+      set = trios([(line + gap * place, gap)])
+      file = set.marchers.map(marcher => marcher.position.y)
+      marks = spots(grid, set).map(spot => spot.y)
+      cost = model.cost(file, Map.of_pairs(List.filled_by(3, at => (file[at], marks[at]))))
+      expect model.least_cost(file) == if has_equal_gaps(marks) { cost } else { none }
+    }
+  }
+}
+
 // Trios in front of a high-school hash, each of which shares its middle or an end with an earlier
 // one. So they form stars and chains, along which a change of landmark has to spread. The last
 // two reach past the hash and the sideline, and pull that change both ways.

@@ -16,13 +16,14 @@ pub fn Model.new(axis: Axis, level: Level, fraction: Steps) -> Model {
   Model { axis, spacing: fraction.units * 9, landmarks: inches.map(inch => inch * 400_000) }
 }
 
-// The lines that a coordinate may count from, nearest first. Yard lines are whole steps apart, so
-// their marks are the same as midfield's.
+// The lines that a coordinate can count from without crossing another, nearest first. Yard lines
+// are whole steps apart, so their marks are the same as midfield's.
 fn Model.lines_for(self, coordinate: Int) -> List<Int> {
   if @axis == :across { return [0] }
-  var lines = List<Int>()
-  if @landmarks.last_where(line => line < coordinate) is some(front) { lines.push(front) }
-  if @landmarks.first_where(line => line >= coordinate) is some(back) { lines.push(back) }
+  lines = @landmarks.filter(line => {
+    not @landmarks.any(other => min(line, coordinate) < other < max(line, coordinate))
+  })
+
   lines.sorted_by(line => (line - coordinate).abs())
 }
 
