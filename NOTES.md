@@ -4,7 +4,6 @@
 - **Does "within the chosen fraction" mean the whole fraction, or half of it?** The whole. Distances are multiples of the fraction, and go to the nearest one unless the other neighbor keeps a rank even. That slack is what makes even ranks possible.
 - **Are mirrored positions in different sets a pair?** No. The rule is kept within each set, since tying sets together would let a rank in one set bend a rank in another.
 - **Who needs a reprint?** Anyone whose old sheet leads to a different spot than the new one in some set, even if the old spot was close enough. The old sheets are taken to be from the same drill, field and fraction.
-- **May a marcher who stands exactly on a hash or sideline count from the next line behind them?** No, only from the one that they're on or the one in front. So a college file at depths 32, 44 and 56 is left uneven by a twelfth of a step, though counting all three from the back hash would even it.
 - **Does a hold last across a set that the performer is missing from?** No. When they return they're rounded anew, so a rank can give them another direction for the same position.
 
 ## Rules that must always hold
@@ -23,7 +22,7 @@
 - A rank is even in the drill if its gaps differ by at most 0.02 step on each axis, which allows for a drill written to two places. On a sheet, its gaps have to be equal.
 - Each axis is evened separately, so a diagonal may be even on one and not the other.
 - When ranks can't all be even, those that plain rounding keeps even come first, then longer ones, then the file's order. Holds and mirrored pairs come before any rank.
-- Of the ways to even a rank, the best has the fewest of its members counting from their farther landmark, and then the least total error. A rank may settle for another to make room for a hold or another rank.
+- Of the ways to even a rank, the best has the fewest of its members counting from a farther landmark, and then the least total error. A rank may settle for another to make room for a hold or another rank.
 - In a set, everyone at the same distance from midfield is rounded alike, and so is everyone at the same depth. So evening a rank can adjust a marcher who isn't in it.
 - Halfway between two marks, a marcher goes outward or back. Halfway between two lines, they count from the one toward midfield or the front.
 - Positions may be off the field, up to 10,000 steps on each axis. They count from the goal line or the sideline.

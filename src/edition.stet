@@ -69,10 +69,7 @@ pub fn new_edition(grid: Grid, drill: Drill) -> List<Page> {
     }
 
     invariant if at > 0 {
-      every entry in pages[at - 1].entries {
-        drill.sets[at - 1].marchers.has(entry.marcher)
-          and entry.direction == plan.direction(grid, entry.marcher.position)
-      }
+      follows(grid, drill.sets[at - 1].marchers, plan, pages[at - 1])
     }
 
     before: [Marcher] = if at == 0 { [] } else { drill.sets[at - 1].marchers }
@@ -87,29 +84,47 @@ pub fn new_edition(grid: Grid, drill: Drill) -> List<Page> {
     page = new_page(grid, set, plan)
     prove is_nearest_outside_ranks(grid, drill.sets, at, page)
 
-    // A holder was in the set before, where the earlier plan gave them the same direction.
-    prove every entry in page.entries {
-      if before.has(entry.marcher) {
-        entry.direction == earlier_plan.direction(grid, entry.marcher.position)
-      }
+    prove if at > 0 { keeps_holds(pages[at - 1], page) } by {
+      holders_stay(grid, before, earlier_plan, pages[at - 1], set, plan, page)
     }
 
-    prove if at > 0 { keeps_holds(pages[at - 1], page) }
     pages.push(page)
   }
 
   pages
 }
 
+spec fn follows(grid: Grid, marchers: [Marcher], plan: Plan, page: Page) -> Bool {
+  every entry in page.entries {
+    marchers.has(entry.marcher) and entry.direction == plan.direction(grid, entry.marcher.position)
+  }
+}
+
+// A holder was in the set before, where the earlier plan gave them the same direction.
+proof fn holders_stay(
+  grid: Grid,
+  before: [Marcher],
+  earlier_plan: Plan,
+  earlier_page: Page,
+  set: Formation,
+  plan: Plan,
+  page: Page,
+) {
+  require follows(grid, before, earlier_plan, earlier_page), follows(grid, set.marchers, plan, page)
+  require every marcher in set.marchers {
+    if before.has(marcher) {
+      plan.direction(grid, marcher.position) == earlier_plan.direction(grid, marcher.position)
+    }
+  }
+
+  claim keeps_holds(earlier_page, page)
+}
+
 fn new_page(grid: Grid, set: Formation, plan: Plan) -> Page {
   claim result.set == set.name and result.entries.map(entry => entry.marcher) == set.marchers
   claim is_accurate(grid, result) and is_symmetric(result) and counts_from_nearby(grid, result)
   claim is_on_marks(grid.fraction, result) and rounds_alike(result)
-  claim every entry in result.entries {
-    set.marchers.has(entry.marcher)
-      and entry.direction == plan.direction(grid, entry.marcher.position)
-  }
-
+  claim follows(grid, set.marchers, plan, result)
   claim every entry in result.entries {
     position = entry.marcher.position
     (not plan.is_plain_at(:across, key_of(:across, position.x))

@@ -259,15 +259,15 @@ fn cost_of(grid: Grid, axis: Axis, coordinates: [Int], layout: Choices) -> (Int,
   var far_landmarks = 0, error = 0
   for coordinate in coordinates {
     choice = choice_at(layout, key_of(axis, coordinate))
-    if choice.is_far_landmark { far_landmarks += 1 }
+    if choice.anchor != :nearest { far_landmarks += 1 }
     error += (mark_of(grid, axis, coordinate, choice) - coordinate).abs()
   }
 
   (far_landmarks, error)
 }
 
-// Where several choices reach a mark, this always takes the first, so two layouts that agree on a
-// mark agree on its choice.
+// Where several choices reach a mark, this always takes the first. So two layouts that agree on a
+// mark agree on its choice, and a choice has the nearest landmark whenever that reaches the mark.
 fn layout_from(grid: Grid, axis: Axis, coordinates: [Int], start: Int, gap: Int) -> Choices? {
   claim if result is some(found) { only_moves(found, axis, coordinates) }
 

@@ -34,13 +34,18 @@ pub fn Fraction.marks_per_step(self) -> MarksPerStep { 1_000_000 / @size.units }
 // Whether two places on an axis are less than this fraction of a step apart.
 pub fn Fraction.covers(self, a: Int, b: Int) -> Bool { (a - b).abs() < ticks(@size) }
 
-// A position lies between two landmarks, and between two marks from either. This picks one of each.
+// Which landmark to count from. The nearest is one of the other two, unless the marcher is on it.
+pub type Anchor = nearest | next_in_front | next_behind
+
+// A position lies between two marks from any landmark. This picks a landmark, and one of its marks.
 // Every choice is close enough, so the code that makes them can't misplace anyone.
-pub table Choice | is_far_landmark: Bool | is_far_mark: Bool {
-  nearest        | false                 | false
-  far_mark       | false                 | true
-  far_landmark   | true                  | false
-  both_far       | true                  | true
+pub table Choice | anchor: Anchor | is_far_mark: Bool {
+  nearest        | :nearest       | false
+  far_mark       | :nearest       | true
+  front          | :next_in_front | false
+  front_far_mark | :next_in_front | true
+  back           | :next_behind   | false
+  back_far_mark  | :next_behind   | true
 }
 
 // Rounds a length in ticks to one of the marks beside it. At a tie, the higher is the nearest.
@@ -78,12 +83,10 @@ pub fn Grid.deep(self, y: Int, choice: Choice) -> Deep {
   claim @fraction.covers(result.y(@field), y)
   claim has_no_landmark_between(@field, result.landmark, y)
   claim is_multiple(result.behind, @fraction)
-  claim if not choice.is_far_landmark { is_nearest_landmark(@field, result.landmark, y) }
+  claim if choice.anchor == :nearest { is_nearest_landmark(@field, result.landmark, y) }
   claim if choice == :nearest { is_nearest_deep(self, result, y) }
 
-  (front, back) = landmarks_around(@field, y)
-  is_front_nearest = y - @field.y_of(front) <= @field.y_of(back) - y
-  landmark = if is_front_nearest != choice.is_far_landmark { front } else { back }
+  landmark = landmark_for(@field, y, choice.anchor)
   Deep { landmark, behind: @fraction.round(y - @field.y_of(landmark), choice) }
 }
 
@@ -138,11 +141,21 @@ fn nearest_yard_line(field: Field, from_midfield: Int) -> Int {
   max(field.midfield_line() - lines_out * spacing, 0)  // An end zone has no lines of its own.
 }
 
-// Beyond a sideline, both are that sideline.
-fn landmarks_around(field: Field, y: Int) -> (Landmark, Landmark) {
-  if y <= field.y_of(:front_sideline) { return (:front_sideline, :front_sideline) }
-  if y <= field.y_of(:front_hash) { return (:front_sideline, :front_hash) }
-  if y <= field.y_of(:back_hash) { return (:front_hash, :back_hash) }
-  if y <= field.y_of(:back_sideline) { return (:back_hash, :back_sideline) }
-  (:back_sideline, :back_sideline)
+// Beyond a sideline, it's always that sideline.
+fn landmark_for(field: Field, y: Int, anchor: Anchor) -> Landmark {
+  at_or_in_front = last_landmark_to(field, y)
+  behind = first_landmark_past(field, y)
+  match anchor {
+    :nearest if y - field.y_of(at_or_in_front) <= field.y_of(behind) - y => at_or_in_front
+    :nearest | :next_behind => behind
+    :next_in_front => last_landmark_to(field, y - 1)
+  }
+}
+
+fn last_landmark_to(field: Field, y: Int) -> Landmark {
+  Landmark.all.last_where(landmark => field.y_of(landmark) <= y) else :front_sideline
+}
+
+fn first_landmark_past(field: Field, y: Int) -> Landmark {
+  Landmark.all.first_where(landmark => field.y_of(landmark) > y) else :back_sideline
 }

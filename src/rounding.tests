@@ -35,8 +35,10 @@ test "each choice, front to back" {
   (choice, words) = each(
     (Choice.nearest, "8.25 steps in front of the front hash"),
     (Choice.far_mark, "8.5 steps in front of the front hash"),
-    (Choice.far_landmark, "20 steps behind the front sideline"),
-    (Choice.both_far, "20.25 steps behind the front sideline"),
+    (Choice.front, "20 steps behind the front sideline"),
+    (Choice.front_far_mark, "20.25 steps behind the front sideline"),
+    (Choice.back, "8.25 steps in front of the front hash"),
+    (Choice.back_far_mark, "8.5 steps in front of the front hash"),
   )
 
   expect wording_at(grid_of(:high_school, 0.25), 0, 20.1, choice).deep == words
@@ -44,7 +46,7 @@ test "each choice, front to back" {
 
 test "off the field, there's only the sideline to count from" {
   grid = grid_of(:college, 1)
-  choice = each(Choice.nearest, Choice.far_landmark)
+  choice = each(Choice.nearest, Choice.front, Choice.back)
   expect wording_at(grid, 0, -3.2, choice).deep == "3 steps in front of the front sideline"
   expect wording_at(grid, 0, 90, choice).deep == "5 steps behind the back sideline"
 }
