@@ -40,9 +40,20 @@ type Name = Text
 type Coordinate = Steps where -10_000 <= it <= 10_000, "must be from -10000 to 10000 steps"
 
 // `rank` names the ranks that the marcher is in, with semicolons between them.
-data Row { set: Name, performer: Name, x: Coordinate, y: Coordinate, rank: Name? }
+data Cells { set: Name, performer: Name, x: Coordinate, y: Coordinate, rank: Name? }
 
-Row is csv.Csv
+Cells is csv.Csv
+
+data Row { set: Text, performer: Text, position: Point, ranks: List<Text> }
+
+fn Row.new(cells: Cells) -> Row {
+  Row {
+    set: tidy(cells.set),
+    performer: tidy(cells.performer),
+    position: Point(cells.x, cells.y),
+    ranks: rank_names(cells),
+  }
+}
 
 pub data PlacedTwice { line: Int, set: Text, performer: Text }
 
@@ -71,8 +82,7 @@ pub fn Drill.read(text: Str) -> Drill {
       }
     }
 
-    typed = reader.decode<Row>(options)
-    row = Row { ..typed, set: tidy(typed.set), performer: tidy(typed.performer) }
+    row = Row(reader.decode<Cells>(options))
     if placed.has((row.set, row.performer)) {
       fail PlacedTwice { line: reader.line, set: row.set, performer: row.performer }
     }
@@ -90,7 +100,7 @@ fn formation_of(name: Str, rows: [Row]) -> Formation {
   claim every rank in result.ranks { are_among(rank.members, result.marchers) }
   claim result.name == name and result.marchers.size == rows.size
   claim every index, row in rows {
-    result.marchers[index] == Marcher { performer: row.performer, position: Point(row.x, row.y) }
+    result.marchers[index] == Marcher { performer: row.performer, position: row.position }
   }
 
   var marchers = List<Marcher>(), ranks = Map<Text, List<Member>>()
@@ -98,9 +108,9 @@ fn formation_of(name: Str, rows: [Row]) -> Formation {
     invariant marchers.size == index
     invariant every _, members in ranks { are_among(members, marchers) }
 
-    position = Point(row.x, row.y)
+    position = row.position
     marchers.push(Marcher { performer: row.performer, position })
-    for rank in rank_names(row) {
+    for rank in row.ranks {
       invariant every _, members in ranks { are_among(members, marchers) }
 
       ranks.get_or_insert(rank, []).push(Member { index, position })
@@ -110,9 +120,9 @@ fn formation_of(name: Str, rows: [Row]) -> Formation {
   Formation { name, marchers, ranks: ranks.map((rank, members) => Rank(rank, members)) }
 }
 
-fn rank_names(row: Row) -> List<Text> {
+fn rank_names(cells: Cells) -> List<Text> {
   var names = List<Text>()
-  if row.rank is some(cell) {
+  if cells.rank is some(cell) {
     for typed in cell.split(';') {
       name = tidy(typed)
       if not name.is_empty() { names.push_unique(name) }
