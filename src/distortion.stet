@@ -50,7 +50,18 @@ pub fn Distortion.of(fraction: Fraction, drill: Drill, pages: [Page]) -> Distort
   }
 }
 
+// From where the sheets send one of a rank's members, to where they send the next.
+spec fn gap_before(page: Page, rank: Rank, at: Int) -> (Int, Int) {
+  from = page.entries[rank.members[at - 1].index].spot
+  to = page.entries[rank.members[at].index].spot
+  (to.x - from.x, to.y - from.y)
+}
+
 pub fn unevenness_on(page: Page, rank: Rank) -> Int {
+  claim result >= 0
+  claim (result == 0)
+    == every at in 2..rank.members.size { gap_before(page, rank, at) == gap_before(page, rank, 1) }
+
   unevenness(rank.members.map(member => page.entries[member.index].spot))
 }
 

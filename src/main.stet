@@ -47,6 +47,7 @@ Options is cli.Cli {
 Sheets is cli.Cli { performer as "--performer NAME" }
 
 type Failure { exit_code: u8, message: Text }
+  claim @exit_code > 1
 
 const crowded: u8 = 1
 const bad_input: u8 = 2
@@ -94,6 +95,7 @@ fn performers_to_print(
 ) -> List<Text> {
   proved require is_edition_of(drill, newer)
 
+  claim if succeeds { result.all_distinct(performer => performer) }
   claim if succeeds and not wanted.reprints {
     every performer: Text {
       result.has(performer) == is_asked_for(performer, drill, wanted.performer)
@@ -239,6 +241,13 @@ fn run(options: Options) -> u8 {
 }
 
 fn main() -> u8 {
+  // A run that prints its report decides the exit code, and one that fails can't pass for it.
+  claim every run(_) returned exit_code { result == exit_code }
+  claim every run(_) failed failure { result == failure.exit_code and result > 1 }
+
+  // Nothing else adds to the report. The other two are for --help.
+  claim never uses Stdout except [run, cli.read, cli.report]
+
   options = cli.read<Options>("coords") catch e { return cli.report(e) }
   run(options) catch failure {
     io.report(failure.exit_code, "coords: {system.unquoted_line(failure.message)}")
