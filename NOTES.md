@@ -1,14 +1,7 @@
 # Notes
 
 ## Open questions
-- **Does "within the chosen fraction" mean the whole fraction, or half of it?** The whole. Distances are multiples of the fraction, and go to the nearest one unless the other neighbor keeps a rank even. That slack is what makes even ranks possible.
-- **Are mirrored positions in different sets a pair?** No. The rule is kept within each set, since tying sets together would let a rank in one set bend a rank in another. So at whole steps, a rank can send 1.4 to 2 steps outside the 50, while -1.4 in another set goes to 1.
-- **Who needs a reprint?** Anyone whose old sheet leads to a different spot than the new one in some set, even if the old spot was close enough. The old sheets are taken to be from the same drill, field and fraction. Other words for the same spot don't count, so a pair halfway between two yard lines keeps old sheets whose distances differ, though `distortion` counts it as split.
-- **Does a hold last across a set that the performer is missing from?** No. When they return they're rounded anew, so a rank can give them another direction for the same position. Keeping the old one could split them from a partner who was rounded in between.
 - **What order are the sets in?** The order in which the file first names them. If the file goes performer by performer, and the first sits out set 2, every sheet runs 1, 3, 2, and holds follow that order. The alternatives are to sort by name, or to refuse a file whose performers disagree.
-- **May evening a rank put two marchers on one spot?** Yes, and they're reported. At whole steps, a rank can send 1.4 to 2, where someone at 2.4 is also sent. The alternative is to give up the rank.
-- **Should a rank give way to a diagonal that stays uneven anyway?** It does, since each axis is evened separately. The alternative is to put first the ranks that can be even on both.
-- **May someone who holds, anywhere on the field, cost a rank its evenness?** Yes, if they share a depth or a distance from midfield with a member. Sets are planned in order, with no looking ahead to the ranks that they'll be near.
 - **Is an inch of evenness worth a long count?** It's taken to be. In a high-school file at 0, 16 and 32, the last is told "25 steps in front of the back hash", and not "3.5 steps behind the front hash". The alternative is a limit on either.
 
 ## Rules that must always hold
@@ -21,12 +14,18 @@
 7. If my old sheet sends me anywhere but where the new one does, I'm on the reprint list.
 
 ## Other rules
+- "Within the fraction" means the whole fraction. Distances are multiples of it, and go to the nearest one unless the other neighbor keeps a rank even.
+- Mirrored pairs are within one set. So at whole steps, a rank can send 1.4 to 2 steps outside the 50, while -1.4 in another set goes to 1.
+- A performer needs a reprint if their old sheet leads to a different spot than the new one in some set, even if the old spot was close enough. Other words for the same spot need none. The old sheets are taken to be from the same drill, field and fraction.
+- A hold doesn't last across a set that the performer misses. When they return they're rounded anew, so they can get another direction for the same position.
+- Evening a rank may put two marchers on one spot, and they're reported.
 - Two marchers are on one spot if their directions lead to less than the fraction apart on both axes. Spots that are counted from different landmarks can be an inch apart without being equal. A warning names one marcher and everyone who's on one spot with them, unless another warning has them all.
 - `distortion` counts a mirrored pair as split if its distances differ, even where they lead to mirrored spots.
 - Errors and gaps are shown to three places, so at a fraction finer than 1/1000 a small one shows as 0.000.
 - Only the new sheets' shared spots get a warning. The old sheets' are counted by `distortion`.
 - A rank is even in the drill if its gaps differ by at most 0.02 step on each axis, which allows for a drill written to two places. On a sheet, its gaps have to be equal.
-- A diagonal may come out even on one axis and not the other.
+- Each axis is evened separately. So a diagonal may come out even on one axis and not the other, and another rank may give way to it even so.
+- A hold may cost a rank its evenness, if whoever holds shares a depth or a distance from midfield with a member. Sets are planned in order, with no looking ahead.
 - When ranks can't all be even, those that plain rounding keeps even come first, then longer ones, then the file's order. Holds and mirrored pairs come before any rank.
 - Of the ways to even a rank, the best has the fewest of its members counting from a farther landmark, and then the least total error. A rank may settle for another to make room for a hold or another rank.
 - In a set, everyone at the same distance from midfield is rounded alike, and so is everyone at the same depth. So evening a rank can adjust a marcher who isn't in it.
