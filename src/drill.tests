@@ -81,3 +81,60 @@ test "a name with nothing to see is blank" {
   expect problem_with("set,performer,x,y\n1,{each("\u{a0}", "\u{200b}", "\u{ad}")},0,0")
     == "performer: must be one line of text, and not blank, on line 2"
 }
+
+// Every order of the names. Of two orders, the first has the earlier name where they part.
+fn orders_of(names: [Text]) -> List<List<Text>> {
+  if names.is_empty() { return [[]] }
+  names.flat_map(first => {
+    orders_of(names.filter(name => name != first)).map(rest => [copy first] + rest)
+  })
+}
+
+// Rows of a set and a performer. Each performer is in some of one show's sets, and may have a row
+// out of place. Their rows are mixed with the others', or come all together.
+fn drawn_rows(edit rng: random.Rng) -> List<(Text, Text)> {
+  var show: List<Text> = ["1", "2", "10", "1A", "hit"], unlisted = List<List<Text>>()
+  rng.shuffle(edit show)
+  for _ in 0..1 + rng.below(4) {
+    var own = show.filter(_ => rng.below(5) < 3)
+    if not own.is_empty() and rng.below(3) == 0 { own.push(own.remove(rng.below(own.size))) }
+    unlisted.push(own)
+  }
+
+  var rows = List<(Text, Text)>()
+  is_mixed = rng.below(2) == 0
+  while unlisted.find_where(own => not own.is_empty()) is some(first) {
+    performer = if is_mixed { rng.below(unlisted.size) } else { first }
+    if not unlisted[performer].is_empty() {
+      rows.push((unlisted[performer].remove(0), "P{performer}"))
+    }
+  }
+
+  rows
+}
+
+test "the sets take the earliest order that agrees with everyone, or else go as first named" {
+  var rng = random.new(1), reordered = 0, with_a_choice = 0, with_no_order = 0
+  for _ in 0..2000 {
+    rows = drawn_rows(edit rng)
+    if rows.is_empty() { continue }
+
+    first_named = Set.of(rows.map(row => row.0)).keys()
+    own_rows = rows.group_by(row => row.1).map((_, own) => own.map(row => row.0))
+    agreeing = orders_of(first_named).filter(order => {
+      own_rows.all(own => order.filter(set => own.has(set)) == own)
+    })
+
+    lines = rows.map(((set, performer)) => "{set},{performer},0,0\n")
+    drill = Drill.read("set,performer,x,y\n{lines.join("")}")
+    order = drill.sets.map(set => set.name)
+    expect order == (agreeing.first() else first_named)
+    expect drill.performers == Set.of(rows.map(row => row.1)).keys()
+
+    if order != first_named { reordered += 1 }
+    if order != first_named and agreeing.size > 1 { with_a_choice += 1 }
+    if agreeing.is_empty() { with_no_order += 1 }
+  }
+
+  expect reordered >= 100 and with_a_choice >= 100 and with_no_order >= 100
+}
