@@ -1,7 +1,6 @@
 # Notes
 
 ## Open questions
-- **What order are the sets in?** The order in which the file first names them. If the file goes performer by performer, and the first sits out set 2, every sheet runs 1, 3, 2, and holds follow that order. The alternatives are to sort by name, or to refuse a file whose performers disagree.
 - **Is an inch of evenness worth a long count?** It's taken to be. In a high-school file at 0, 16 and 32, the last is told "25 steps in front of the back hash", and not "3.5 steps behind the front hash". The alternative is a limit on either.
 
 ## Rules that must always hold
@@ -12,6 +11,7 @@
 5. An evenly spaced rank stays evenly spaced where the other rules allow it, and the director can see where they didn't.
 6. If I hold my position from one set to the next, my sheet doesn't tell me to move.
 7. If my old sheet sends me anywhere but where the new one does, I'm on the reprint list.
+8. If some order of the sets agrees with everyone's rows, my sheet lists my sets as the file does.
 
 ## Other rules
 - "Within the fraction" means the whole fraction. Distances are multiples of it, and go to the nearest one unless the other neighbor keeps a rank even.
@@ -32,6 +32,6 @@
 - Halfway between two marks, a marcher goes outward or back. Halfway between two lines, they count from the one toward midfield or the front.
 - Positions may be off the field, up to 10,000 steps on each axis. They count from the goal line or the sideline.
 - A fraction has to be an exact decimal of up to six places, so 1/3 is refused.
-- Performers, like sets, are in the order in which the file first names them. A performer who's missing from a set has no line for it, and one who's in a set twice is refused.
+- Performers are in the order in which the file first names them. A performer who's missing from a set has no line for it, and one who's in a set twice is refused.
 - Names that differ only in their spaces' kind or number, in invisible characters or in how an accent is encoded are one name, in the drill and after `--performer`. They're printed with single spaces and nothing invisible. Case counts, so sets 1a and 1A are two sets.
 - The older module's faults stay as they are, since it stands for the sheets that the band already has.

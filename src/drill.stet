@@ -3,13 +3,14 @@ import csv
 import ./field { Point, Steps }
 import ./names { tidy }
 import ./rank { Member, Rank }
+import ./set_order { Appearance, set_order }
 
 pub data Marcher { performer: Text, position: Point }
 
 // One of the drill's sets.
 pub data Formation { name: Text, marchers: List<Marcher>, ranks: List<Rank> }
 
-// Both lists are in the order in which the file first names their items.
+// The sets are in the show's order, and the performers in that in which the file first names them.
 pub type Drill { pub readonly sets: List<Formation>, pub readonly performers: List<Text> }
   claim @performers.all_distinct(performer => performer)
   claim @sets.all_distinct(set => set.name)
@@ -74,26 +75,31 @@ pub fn Drill.read(text: Str) -> Drill {
   reader.rename_columns(name => name.trim().lower_ascii())
 
   options = csv.RecordOptions { allow_missing: ["rank"], trim_cells: true }
-  var sets = Map<Text, List<Row>>(), performers = Set<Text>(), placed = Set<(Text, Text)>()
+  var sets = Map<Text, List<Row>>(), performers = Set<Text>(), placed = Set<Appearance>()
   while reader.next() {
     invariant every name, rows in sets {
       rows.all_distinct(row => row.performer) and every row in rows {
-        placed.has((name, row.performer)) and performers.has(row.performer)
+        placed.has(Appearance { set: name, performer: row.performer })
+          and performers.has(row.performer)
       }
     }
 
     row = Row(reader.decode<Cells>(options))
-    if placed.has((row.set, row.performer)) {
+    appearance = Appearance { set: row.set, performer: row.performer }
+    if placed.has(appearance) {
       fail PlacedTwice { line: reader.line, set: row.set, performer: row.performer }
     }
 
-    placed.add((row.set, row.performer))
+    placed.add(appearance)
     performers.add(row.performer)
     sets.get_or_insert(row.set, []).push(row)
   }
 
   if sets.is_empty() { fail NoPositions {} }
-  Drill { sets: sets.map((name, rows) => formation_of(name, rows)), performers: performers.keys() }
+  Drill {
+    sets: set_order(placed.keys()).map(name => formation_of(name, sets[name])),
+    performers: performers.keys(),
+  }
 }
 
 fn formation_of(name: Str, rows: [Row]) -> Formation {
