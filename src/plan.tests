@@ -91,7 +91,7 @@ test "a file counts from one landmark where two would make it uneven" {
     ]
 }
 
-test "a file stays even when one of it stands exactly on a hash" {
+test "a marcher who stands exactly on a hash is told so, though it leaves their file uneven" {
   // A college field's front hash is at 32, and its back hash at 53.333.
   grid = grid_of(:college, 0.25)
   set = set_of(["0,32,f", "0,44,f", "0,56,f"])
@@ -100,7 +100,7 @@ test "a file stays even when one of it stands exactly on a hash" {
     marcher => plan.direction(grid, marcher.position).wording(grid.field).deep
   )
     == [
-      "21.25 steps in front of the back hash",
+      "on the front hash",
       "9.25 steps in front of the back hash",
       "2.75 steps behind the back hash",
     ]
@@ -120,6 +120,18 @@ test "a rank counts from the landmark that most of it is nearest, even if the ot
     "12.5 steps in front of the front hash",
     "10.5 steps in front of the front hash",
   ]
+}
+
+test "the limit on a longer count goes by the drill's position, and not by its mark" {
+  // Halfway from the sideline to the hash is 14.2222..., so the limits are 4 steps to each side.
+  (ys, end, words): (List<Steps>, Int, Str) = each(
+    ([10.222223, 15.222223, 20.222223], 0, "18.25 steps in front of the front hash"),
+    ([10.222222, 15.222222, 20.222222], 0, "10.25 steps behind the front sideline"),
+    ([8.222222, 13.222222, 18.222222], 2, "18.25 steps behind the front sideline"),
+    ([8.222223, 13.222223, 18.222223], 2, "10.25 steps in front of the front hash"),
+  )
+
+  expect depths(ys)[end] == words
 }
 
 test "marchers at one depth each count toward the choice of a landmark" {
