@@ -6,7 +6,7 @@ import ./legacy { Wording }
 import ./plan { Plan, has_even_rank_at, has_holder_at, key_of }
 import ./rounding {
   Fraction, Grid, has_no_landmark_between, is_multiple, is_nearest_across, is_nearest_deep,
-  is_nearest_yard_line,
+  is_nearest_yard_line, is_short_count,
 }
 
 // `direction` is what the words were read as, and `spot` is where that leads.
@@ -158,6 +158,7 @@ spec fn is_accurate(grid: Grid, page: Page) -> Bool {
 spec fn counts_from_nearby(grid: Grid, page: Page) -> Bool {
   every entry in page.entries {
     has_no_landmark_between(grid.field, entry.direction.deep.landmark, entry.marcher.position.y)
+      and is_short_count(grid.field, entry.direction.deep.landmark, entry.marcher.position.y)
       and if entry.direction.across is :side(_, from) {
         is_nearest_yard_line(grid.field, from.yard_line, entry.marcher.position.x)
       }

@@ -16,15 +16,17 @@ pub fn Model.new(axis: Axis, level: Level, fraction: Steps) -> Model {
   Model { axis, spacing: fraction.units * 9, landmarks: inches.map(inch => inch * 400_000) }
 }
 
-// The lines that a coordinate can count from without crossing another, nearest first. Yard lines
-// are whole steps apart, so their marks are the same as midfield's.
+// The lines that a coordinate can count from, nearest first. They cross no other, and are at most 8
+// steps farther than the nearest. Yard lines are whole steps apart, so their marks are midfield's.
 fn Model.lines_for(self, coordinate: Int) -> List<Int> {
   if @axis == :across { return [0] }
   lines = @landmarks.filter(line => {
     not @landmarks.any(other => min(line, coordinate) < other < max(line, coordinate))
   })
 
-  lines.sorted_by(line => (line - coordinate).abs())
+  by_distance = lines.sorted_by(line => (line - coordinate).abs())
+  shortest = (by_distance[0] - coordinate).abs()
+  by_distance.filter(line => (line - coordinate).abs() - shortest <= 8 * 9_000_000)
 }
 
 fn Model.marks_from(self, line: Int, coordinate: Int) -> List<Int> {

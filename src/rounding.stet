@@ -82,6 +82,7 @@ pub fn Grid.across(self, x: Int, choice: Choice) -> Across {
 pub fn Grid.deep(self, y: Int, choice: Choice) -> Deep {
   claim @fraction.covers(result.y(@field), y)
   claim has_no_landmark_between(@field, result.landmark, y)
+  claim is_short_count(@field, result.landmark, y)
   claim is_multiple(result.behind, @fraction)
   claim if choice.anchor == :nearest { is_nearest_landmark(@field, result.landmark, y) }
   claim if choice == :nearest { is_nearest_deep(self, result, y) }
@@ -131,6 +132,13 @@ pub spec fn is_nearest_yard_line(field: Field, yard_line: Int, x: Int) -> Bool {
 pub spec fn has_no_landmark_between(field: Field, landmark: Landmark, y: Int) -> Bool {
   every other: Landmark {
     not (min(y, field.y_of(landmark)) < field.y_of(other) < max(y, field.y_of(landmark)))
+  }
+}
+
+// The landmark is at most 8 steps farther from the marcher than any other.
+pub spec fn is_short_count(field: Field, landmark: Landmark, y: Int) -> Bool {
+  every other: Landmark {
+    (y - field.y_of(landmark)).abs() <= (y - field.y_of(other)).abs() + ticks(8)
   }
 }
 

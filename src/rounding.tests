@@ -51,6 +51,12 @@ test "off the field, there's only the sideline to count from" {
   expect wording_at(grid, 0, 90, choice).deep == "5 steps behind the back sideline"
 }
 
+test "whoever stands exactly on a hash or sideline is on it, whatever the choice" {
+  grid = grid_of(each(Level.all), each(1, 0.25, 0.1))
+  landmark = each(Landmark.all)
+  expect grid.deep(grid.field.y_of(landmark), each(Choice.all)) == Deep { landmark, behind: 0 }
+}
+
 // The C code is a second opinion on the geometry, which shares nothing with the new code.
 test "away from midfield and ties, the old and new words agree" {
   level = each(Level.all)

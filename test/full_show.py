@@ -41,11 +41,14 @@ def distance(words, negative):
     return Fraction(number) * (-1 if way == negative else 1)
 
 
-def read_sheets(text, level):
-    """Returns {(set, performer): (x, y, the words without their side)}, in steps."""
+def landmarks_of(level):
     depth, inset = Fraction(1920 * 2, 45), Fraction(HASH_INCHES[level] * 2, 45)
-    landmarks = {"front sideline": 0, "front hash": inset, "back hash": depth - inset,
-                 "back sideline": depth}
+    return {"front sideline": 0, "front hash": inset, "back hash": depth - inset,
+            "back sideline": depth}
+
+
+def read_sheets(text, landmarks):
+    """Returns {(set, performer): (x, y, the words without their side)}, in steps."""
     spots = {}
     for line in text.splitlines():
         if line.startswith("Performer "):
@@ -66,7 +69,8 @@ def read_sheets(text, level):
 def check(show, level, fraction):
     options = ["show.csv", "--field", level, "--fraction", fraction]
     sheets = run("sheets", *options)
-    spots = read_sheets(sheets.stdout, level)
+    landmarks = landmarks_of(level)
+    spots = read_sheets(sheets.stdout, landmarks)
     assert spots.keys() == show.keys()
 
     reported = {(int(number), performer)
@@ -76,6 +80,8 @@ def check(show, level, fraction):
     for (number, performer), (x, y, _) in show.items():
         spot_x, spot_y, words = spots[number, performer]
         assert abs(spot_x - Fraction(x, 100)) < limit and abs(spot_y - Fraction(y, 100)) < limit
+        counts = {name: abs(line - Fraction(y, 100)) for name, line in landmarks.items()}
+        assert counts[words[1].split(" the ")[1]] <= min(counts.values()) + 8
         mirror_image = (abs(spot_x), words)
         assert by_position.setdefault((number, abs(x), y), mirror_image) == mirror_image
         assert spot_x * x >= 0
