@@ -1,7 +1,7 @@
 # Notes
 
 ## Open questions
-- **Is an inch of evenness worth a long count?** It's taken to be. In a high-school file at 0, 16 and 32, the last is told "25 steps in front of the back hash", and not "3.5 steps behind the front hash". The alternative is a limit on either.
+None.
 
 ## Rules that must always hold
 1. Following my printed direction puts me within the chosen fraction of a step of my position, on each axis.
@@ -12,6 +12,7 @@
 6. If I hold my position from one set to the next, my sheet doesn't tell me to move.
 7. If my old sheet sends me anywhere but where the new one does, I'm on the reprint list.
 8. If some order of the sets agrees with everyone's rows, my sheet lists my sets as the file does.
+9. I never count from a hash or sideline that's more than 8 steps farther from me than my nearest one.
 
 ## Other rules
 - "Within the fraction" means the whole fraction. Distances are multiples of it, and go to the nearest one unless the other neighbor keeps a rank even.

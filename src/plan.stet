@@ -259,7 +259,7 @@ fn cost_of(grid: Grid, axis: Axis, coordinates: [Int], layout: Choices) -> (Int,
   var far_landmarks = 0, error = 0
   for coordinate in coordinates {
     choice = choice_at(layout, key_of(axis, coordinate))
-    if choice.anchor != :nearest { far_landmarks += 1 }
+    if choice.is_far_landmark { far_landmarks += 1 }
     error += (mark_of(grid, axis, coordinate, choice) - coordinate).abs()
   }
 

@@ -188,11 +188,11 @@ fn even_ranks(grid: Grid, set: Formation) -> List<Bool> {
 }
 
 test "a row of forty trios that each lean a little further is planned in a moment" {
-  // Most can be evened in two ways, and the last three can't until the shared depth is rounded
-  // anew.
+  // The last is best with the shared depth counted from the hash. Most of the forty have two ways
+  // to follow it, and only the two after them, which reach the sideline, show that it's a dead end.
   leaning =
-    List.filled_by(40, at => (Steps.units(12_200_000), Steps.units(1_010_000 + 30_000 * at)))
-  conflicting: List<(Steps, Steps)> = [(12.2, 4.1), (3.1, 5), (22.3, 10.1)]
+    List.filled_by(40, at => (Steps.units(12_200_000), Steps.units(1_010_000 + 20_000 * at)))
+  conflicting: List<(Steps, Steps)> = [(12.2, 1.85), (5.35, 5), (26.2, 14)]
   expect even_ranks(grid_of(:high_school, 0.25), trios(leaning + conflicting))
     .all(is_even => is_even)
 }
@@ -218,12 +218,20 @@ test "a file through a hash or sideline is as even as a full search can make it"
 
 // Trios in front of a high-school hash, each of which shares its middle or an end with an earlier
 // one. So they form stars and chains, along which a change of landmark has to spread. The last
-// two reach past the hash and the sideline, and pull that change both ways.
-fn linked_trios(edit rng: random.Rng, count: Int, fraction: Steps) -> Formation {
+// two reach past the hash and the sideline, and pull that change both ways. If `all_may_switch`,
+// the rest are near enough to the hash to count from it, so nothing stops the change early.
+fn linked_trios(
+  edit rng: random.Rng,
+  count: Int,
+  fraction: Steps,
+  all_may_switch: Bool,
+) -> Formation {
   // In thousandths of a step.
   mark = fraction.units / 1000
   reach = 1 + rng.below(count)
-  var trios_so_far = List<(Int, Int)>(), depths: List<Int> = [9500 + rng.below(3000)]
+  shallowest = if all_may_switch { 10_250 } else { 0 }
+  start = if all_may_switch { 11_500 + rng.below(1000) } else { 9500 + rng.below(3000) }
+  var trios_so_far = List<(Int, Int)>(), depths: List<Int> = [start]
   while trios_so_far.size < count {
     link = depths[depths.size - 1 - rng.below(min(reach, depths.size))]
     gap = 100 + rng.below(4000)
@@ -233,7 +241,7 @@ fn linked_trios(edit rng: random.Rng, count: Int, fraction: Steps) -> Formation 
     // Keep those that plain rounding leaves even, and that have two ways to count from the hash.
     from_sideline = trio.map(depth => (depth + mark / 2) / mark)
     from_hash = trio.map(depth => (depth - 28_444).floor_div(mark))
-    if trio[0] > 0
+    if trio[0] > shallowest
         and trio[2] < 14_000
         and has_equal_gaps(from_sideline)
         and not has_equal_gaps(from_hash) {
@@ -250,9 +258,10 @@ fn linked_trios(edit rng: random.Rng, count: Int, fraction: Steps) -> Formation 
 
 test "a few linked trios come out as a full search says" {
   fraction: Steps = each(1, 0.25, 0.1)
+  all_may_switch = each(false, true)
   var rng = random.new(u64(fraction.units))
   for _ in 0..100 {
-    set = linked_trios(edit rng, 2 + rng.below(7), fraction)
+    set = linked_trios(edit rng, 2 + rng.below(7), fraction, all_may_switch)
     ranks = set.ranks.map(rank => rank.members.map(member => member.position.y))
     expect even_ranks(grid_of(:high_school, fraction), set)
       == Model(:deep, :high_school, fraction).evened(ranks, Map())
@@ -261,9 +270,10 @@ test "a few linked trios come out as a full search says" {
 
 test "a whole band of linked trios is planned in a moment, and no even one is spoiled" {
   fraction: Steps = each(1, 0.25, 0.1)
+  all_may_switch = each(false, true)
   var rng = random.new(u64(fraction.units))
   for _ in 0..100 {
-    set = linked_trios(edit rng, 150, fraction)
+    set = linked_trios(edit rng, 150, fraction, all_may_switch)
     expect even_ranks(grid_of(:high_school, fraction), set)[..150].all(is_even => is_even)
   }
 }

@@ -34,18 +34,13 @@ pub fn Fraction.marks_per_step(self) -> MarksPerStep { 1_000_000 / @size.units }
 // Whether two places on an axis are less than this fraction of a step apart.
 pub fn Fraction.covers(self, a: Int, b: Int) -> Bool { (a - b).abs() < ticks(@size) }
 
-// Which landmark to count from. The nearest is one of the other two, unless the marcher is on it.
-pub type Anchor = nearest | next_in_front | next_behind
-
-// A position lies between two marks from any landmark. This picks a landmark, and one of its marks.
-// Every choice is close enough, so the code that makes them can't misplace anyone.
-pub table Choice | anchor: Anchor | is_far_mark: Bool {
-  nearest        | :nearest       | false
-  far_mark       | :nearest       | true
-  front          | :next_in_front | false
-  front_far_mark | :next_in_front | true
-  back           | :next_behind   | false
-  back_far_mark  | :next_behind   | true
+// A position lies between two landmarks, and between two marks from either. This picks one of each.
+// Every choice is close enough and has a short count, so the code that makes them can't do harm.
+pub table Choice | is_far_landmark: Bool | is_far_mark: Bool {
+  nearest        | false                 | false
+  far_mark       | false                 | true
+  far_landmark   | true                  | false
+  both_far       | true                  | true
 }
 
 // Rounds a length in ticks to one of the marks beside it. At a tie, the higher is the nearest.
@@ -84,10 +79,10 @@ pub fn Grid.deep(self, y: Int, choice: Choice) -> Deep {
   claim has_no_landmark_between(@field, result.landmark, y)
   claim is_short_count(@field, result.landmark, y)
   claim is_multiple(result.behind, @fraction)
-  claim if choice.anchor == :nearest { is_nearest_landmark(@field, result.landmark, y) }
+  claim if not choice.is_far_landmark { is_nearest_landmark(@field, result.landmark, y) }
   claim if choice == :nearest { is_nearest_deep(self, result, y) }
 
-  landmark = landmark_for(@field, y, choice.anchor)
+  landmark = landmark_for(@field, y, choice)
   Deep { landmark, behind: @fraction.round(y - @field.y_of(landmark), choice) }
 }
 
@@ -149,21 +144,22 @@ fn nearest_yard_line(field: Field, from_midfield: Int) -> Int {
   max(field.midfield_line() - lines_out * spacing, 0)  // An end zone has no lines of its own.
 }
 
-// Beyond a sideline, it's always that sideline.
-fn landmark_for(field: Field, y: Int, anchor: Anchor) -> Landmark {
-  at_or_in_front = last_landmark_to(field, y)
-  behind = first_landmark_past(field, y)
-  match anchor {
-    :nearest if y - field.y_of(at_or_in_front) <= field.y_of(behind) - y => at_or_in_front
-    :nearest | :next_behind => behind
-    :next_in_front => last_landmark_to(field, y - 1)
-  }
+// Pacing a count that's longer by more than this loses more than an even rank gains.
+const max_extra_count: Steps = 8
+
+// Where the farther landmark is too far to count from, every choice gets the nearest.
+fn landmark_for(field: Field, y: Int, choice: Choice) -> Landmark {
+  (front, back) = landmarks_around(field, y)
+  (to_front, to_back) = ((y - field.y_of(front)).abs(), (y - field.y_of(back)).abs())
+  (near, far) = if to_front <= to_back { (front, back) } else { (back, front) }
+  is_far_allowed = (to_front - to_back).abs() <= ticks(max_extra_count)
+  if choice.is_far_landmark and is_far_allowed { far } else { near }
 }
 
-fn last_landmark_to(field: Field, y: Int) -> Landmark {
-  Landmark.all.last_where(landmark => field.y_of(landmark) <= y) else :front_sideline
-}
-
-fn first_landmark_past(field: Field, y: Int) -> Landmark {
-  Landmark.all.first_where(landmark => field.y_of(landmark) > y) else :back_sideline
+// Beyond a sideline, both are that sideline.
+fn landmarks_around(field: Field, y: Int) -> (Landmark, Landmark) {
+  (
+    Landmark.all.last_where(landmark => field.y_of(landmark) <= y) else :front_sideline,
+    Landmark.all.first_where(landmark => field.y_of(landmark) > y) else :back_sideline,
+  )
 }

@@ -31,22 +31,35 @@ test "side to side" {
   expect wording_at(grid_of(:college, 0.25), x, 0).across == words
 }
 
-test "each choice, front to back" {
-  (choice, words) = each(
-    (Choice.nearest, "8.25 steps in front of the front hash"),
-    (Choice.far_mark, "8.5 steps in front of the front hash"),
-    (Choice.front, "20 steps behind the front sideline"),
-    (Choice.front_far_mark, "20.25 steps behind the front sideline"),
-    (Choice.back, "8.25 steps in front of the front hash"),
-    (Choice.back_far_mark, "8.5 steps in front of the front hash"),
+test "each choice, front to back, where the farther landmark is near enough and where it isn't" {
+  (y, choice, words): (Steps, Choice, Str) = each(
+    (18.1, Choice.nearest, "10.25 steps in front of the front hash"),
+    (18.1, Choice.far_mark, "10.5 steps in front of the front hash"),
+    (18.1, Choice.far_landmark, "18 steps behind the front sideline"),
+    (18.1, Choice.both_far, "18.25 steps behind the front sideline"),
+    (20.1, Choice.nearest, "8.25 steps in front of the front hash"),
+    (20.1, Choice.far_mark, "8.5 steps in front of the front hash"),
+    (20.1, Choice.far_landmark, "8.25 steps in front of the front hash"),
+    (20.1, Choice.both_far, "8.5 steps in front of the front hash"),
   )
 
-  expect wording_at(grid_of(:high_school, 0.25), 0, 20.1, choice).deep == words
+  expect wording_at(grid_of(:high_school, 0.25), 0, y, choice).deep == words
+}
+
+test "a landmark that's exactly 8 steps farther is near enough" {
+  (y, words): (Steps, Str) = each(
+    (11.999999, "12 steps behind the front sideline"),
+    (12, "20 steps in front of the front hash"),
+    (20, "20 steps behind the front sideline"),
+    (20.000001, "12 steps in front of the front hash"),
+  )
+
+  expect wording_at(grid_of(:college, 1), 0, y, :far_landmark).deep == words
 }
 
 test "off the field, there's only the sideline to count from" {
   grid = grid_of(:college, 1)
-  choice = each(Choice.nearest, Choice.front, Choice.back)
+  choice = each(Choice.nearest, Choice.far_landmark)
   expect wording_at(grid, 0, -3.2, choice).deep == "3 steps in front of the front sideline"
   expect wording_at(grid, 0, 90, choice).deep == "5 steps behind the back sideline"
 }
