@@ -71,6 +71,10 @@ pub NoPositions is Shown {
 }
 
 pub fn Drill.read(text: Str) -> Drill {
+  claim if succeeds {
+    any set_order(_) returned names { result.sets.map(set => set.name) == names }
+  }
+
   var reader = csv.named_reader(text, ',')
   reader.rename_columns(name => name.trim().lower_ascii())
 
@@ -82,6 +86,11 @@ pub fn Drill.read(text: Str) -> Drill {
         placed.has(Appearance { set: name, performer: row.performer })
           and performers.has(row.performer)
       }
+    }
+
+    invariant every appearance in placed { sets.has(appearance.set) }
+    invariant every name, _ in sets {
+      any appearance in placed { appearance.set == name }
     }
 
     row = Row(reader.decode<Cells>(options))
