@@ -1,10 +1,24 @@
 // Works out the order of a drill's sets from the order of each performer's rows.
+part set_order_proofs
 
 // A row of the file puts a performer in a set.
 pub data Appearance { set: Text, performer: Text }
 
-// The sets' names, in an order that agrees with every performer's rows. Where several could come
-// next, it's the one that's named first. If no order agrees, they all go as first named.
+spec fn place(order: [Text], set: Text) -> Int { order.find(set) else order.size }
+
+// Of any two of a performer's rows, the one that's higher in the file has the earlier set.
+spec fn agrees(order: [Text], rows: [Appearance]) -> Bool {
+  every at, row in rows {
+    every above in 0..at {
+      if rows[above].performer == row.performer {
+        place(order, rows[above].set) < place(order, row.set)
+      }
+    }
+  }
+}
+
+// Returns the sets' names in the show's order. Where several could come next, it's the one that's
+// named first.
 pub fn set_order(rows: [Appearance]) -> List<Text> {
   // No set is lost or repeated.
   claim result.all_distinct(name => name)
@@ -12,11 +26,24 @@ pub fn set_order(rows: [Appearance]) -> List<Text> {
     result.has(name) == any row in rows { row.set == name }
   }
 
+  // If any order agrees with everyone, this one does. Otherwise the sets go as first named.
+  claim agrees(result, rows) or every other: List<Text> { not agrees(other, rows) }
+  claim agrees(result, rows) or result == Set.of(rows.map(row => row.set)).keys()
+
   names = Set.of(rows.map(row => row.set)).keys()
   prove every row in rows { names.has(row.set) }
-  order = linked_order(names.size, links_of(names, rows)) else return names
+  links = links_of(names, rows)
+  order = linked_order(names.size, links) else {
+    prove every other: List<Text> { not agrees(other, rows) } by {
+      no_order_agrees(names, rows, links, other)
+    }
+
+    return names
+  }
+
   named = order.map(number => names[number])
   prove every number, name in names { order.has(number) and named.has(name) }
+  proof order_agrees(names, rows, links, order, named)
   named
 }
 
@@ -24,11 +51,22 @@ pub fn set_order(rows: [Appearance]) -> List<Text> {
 data Link { from: Int, to: Int }
 
 fn links_of(names: [Text], rows: [Appearance]) -> Set<Link> {
+  claim every link in result { is_from_rows(link, names, rows) }
+  claim every at in 0..rows.size { has_link_for(result, names, rows, at) }
+
   var numbers = Map<Text, Int>()
-  for number, name in names { numbers[name] = number }
+  for number, name in names {
+    invariant every known, its_number in numbers { names.get(its_number) == known }
+
+    numbers[name] = number
+  }
 
   var links = Set<Link>(), latest = Map<Text, Int>()
-  for row in rows {
+  for at, row in rows {
+    invariant every link in links { is_from_rows(link, names, rows) }
+    invariant every done in 0..at { has_link_for(links, names, rows, done) }
+    invariant has_latest_sets(latest, names, rows, at)
+
     to = numbers[row.set]
     if latest.get(row.performer) is some(from) { links.add(Link { from, to }) }
     latest[row.performer] = to
@@ -45,26 +83,52 @@ fn linked_order(count: Size, links: Set<Link>) -> List<Int>? {
     every set: Int { order.has(set) == (0 <= set < count) }
   }
 
-  var followers = List.filled(count, Set<Int>()), waits_for = List.filled(count, Set<Int>())
+  claim if result is some(order) { follows_links(order, links) }
+  claim if result is none {
+    any stuck: List<Int> { is_circular(count, links, stuck) }
+  }
+
+  var followers = List.filled(count, List<Int>()), waits_for = List.filled(count, Set<Int>())
   for link in links {
-    followers[link.from].add(link.to)
+    invariant every to in 0..count {
+      every from: Int {
+        waits_for[to].has(from)
+          == (links.has(Link { from, to }) and not _rest.has(Link { from, to }))
+      }
+    }
+
+    invariant are_followers(followers, waits_for, links)
+
+    followers[link.from].push(link.to)
     waits_for[link.to].add(link.from)
   }
 
   var ready = Heap<Int>(), order = List<Int>()
   for set in 0..count {
-    invariant ready.items().all_distinct(each => each)
-    invariant every each in ready.items() { 0 <= each < set and waits_for[each].is_empty() }
+    invariant is_queued(order, ready.items(), waits_for[..set])
 
     if waits_for[set].is_empty() { ready.push(set, (a, b) => a < b) }
   }
 
   while ready.pop((a, b) => a < b) is some(set) {
-    invariant is_queued(order, ready.items(), waits_for)
+    invariant is_queued(order, ready.items(), waits_for) and follows_links(order, links)
+    invariant are_followers(followers, waits_for, links)
+      and is_taken_or_awaited(order, waits_for, links)
+    invariant every awaited in waits_for {
+      every from in awaited { not order.has(from) }
+    }
 
+    prove 0 <= set < count and waits_for[set].is_empty() and not order.has(set)
     order.push(set)
-    for follower in followers[set] {
+    for done, follower in followers[set] {
       invariant is_queued(order, ready.items(), waits_for)
+      invariant are_followers(followers, waits_for, links)
+        and is_taken_or_awaited(order, waits_for, links)
+      invariant every to, awaited in waits_for {
+        every from in awaited {
+          not order.has(from) or (from == set and not followers[set][..done].has(to))
+        }
+      }
 
       if waits_for[follower].swap_remove(set) and waits_for[follower].is_empty() {
         ready.push(follower, (a, b) => a < b)
@@ -72,13 +136,7 @@ fn linked_order(count: Size, links: Set<Link>) -> List<Int>? {
     }
   }
 
-  proof pigeonhole_in_range(order, set => set, 0, count)
+  prove ready.items().size == 0
+  proof untaken_are_circular(order, followers, waits_for, links)
   if order.size == count { order } else { none }
-}
-
-spec fn is_queued(order: [Int], ready: [Int], waits_for: [Set<Int>]) -> Bool {
-  every set: Int {
-    order.count_of(set) + ready.count_of(set)
-      <= if 0 <= set < waits_for.size and waits_for[set].is_empty() { 1 } else { 0 }
-  }
 }
