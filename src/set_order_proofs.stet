@@ -141,7 +141,6 @@ proof fn no_order_agrees(names: [Text], rows: [Appearance], links: Set<Link>, ot
   claim not agrees(other, rows)
 
   if agrees(other, rows) {
-    prove every link in links { goes_forward(link, names, other) }
     prove every stuck: List<Int> { not is_circular(names.size, links, stuck) } by {
       none_stuck_before(names, links, other, stuck, other.size + 1)
     }
@@ -185,22 +184,8 @@ proof fn order_agrees(
 
   claim agrees(named, rows)
 
-  prove named.all_distinct(name => name)
-  prove every at, name in named { place(named, name) == at }
   prove every link in links { goes_forward(link, names, named) } by {
-    if 0 <= link.to < names.size {
-      prove order.has(link.to)
-      if order.find(link.to) is some(at) {
-        prove order[..at].has(link.from)
-        prove any earlier in 0..at { order[earlier] == link.from }
-        prove every earlier in 0..at {
-          if order[earlier] == link.from { goes_forward(link, names, named) }
-        } by {
-          prove names.get(link.from) == named[earlier] and names.get(link.to) == named[at]
-          prove place(named, names[link.from]) == earlier and place(named, names[link.to]) == at
-        }
-      }
-    }
+    if 0 <= link.to < names.size { prove order.has(link.to) }
   }
 
   first_rows_agree(named, rows, rows.size)
