@@ -105,10 +105,17 @@ pub fn Drill.read(text: Str) -> Drill {
   }
 
   if sets.is_empty() { fail NoPositions {} }
-  Drill {
-    sets: set_order(placed.keys()).map(name => formation_of(name, sets[name])),
-    performers: performers.keys(),
+  order = set_order(placed.keys())
+  formations = order.map(name => formation_of(name, sets[name]))
+
+  // Without this step, the proof that nobody is left off the list takes a long search.
+  prove every at, set in formations {
+    every index, marcher in set.marchers {
+      marcher.performer == sets[order[at]][index].performer and performers.has(marcher.performer)
+    }
   }
+
+  Drill { sets: formations, performers: performers.keys() }
 }
 
 fn formation_of(name: Str, rows: [Row]) -> Formation {
