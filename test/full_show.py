@@ -28,6 +28,10 @@ def make_show():
     return show
 
 
+def by_performer(show):
+    return dict(sorted(show.items(), key=lambda row: (int(row[0][1][1:]), row[0][0])))
+
+
 def run(*arguments):
     done = subprocess.run([os.environ["PROGRAM"], *arguments], capture_output=True, text=True)
     assert done.returncode == (1 if done.stderr else 0), done.stderr[-500:]
@@ -67,15 +71,24 @@ def read_sheets(text, landmarks):
 
 
 def check(show, level, fraction):
+    """The file has its rows in the order of `show`."""
+    with open("show.csv", "w") as file:
+        file.write("set,performer,x,y,rank\n")
+        for (number, performer), (x, y, rank) in show.items():
+            file.write(f"{number},{performer},{x / 100:.2f},{y / 100:.2f},{rank}\n")
+
     options = ["show.csv", "--field", level, "--fraction", fraction]
     sheets = run("sheets", *options)
     landmarks = landmarks_of(level)
     spots = read_sheets(sheets.stdout, landmarks)
-    assert spots.keys() == show.keys()
+    assert list(spots) == list(by_performer(show))
 
     reported = {(int(number), performer)
                 for number, crowd in re.findall(r"on one spot in set (\d+): (.*)", sheets.stderr)
                 for performer in crowd.split(", ")}
+    warned_of = [int(number) for number in re.findall(r"in set (\d+):", sheets.stderr)]
+    assert warned_of == sorted(warned_of)
+
     by_position, by_spot, limit = {}, defaultdict(list), Fraction(fraction)
     for (number, performer), (x, y, _) in show.items():
         spot_x, spot_y, words = spots[number, performer]
@@ -101,11 +114,12 @@ def check(show, level, fraction):
 
 
 show = make_show()
-with open("show.csv", "w") as file:
-    file.write("set,performer,x,y,rank\n")
-    for (number, performer), (x, y, rank) in show.items():
-        file.write(f"{number},{performer},{x / 100:.2f},{y / 100:.2f},{rank}\n")
-
 check(show, "high-school", "1/4")
 check(show, "college", "1")
 check(show, "pro", "1/10")
+
+# The first performers sit out most sets, so the file doesn't first name the sets in their order.
+rng = random.Random(2)
+with_absences = {(number, performer): place for (number, performer), place in show.items()
+                 if int(performer[1:]) >= 20 or rng.random() < 0.2}
+check(by_performer(with_absences), "high-school", "1/4")
