@@ -6,19 +6,22 @@ None.
 ## Rules that must always hold
 1. Following my printed direction puts me within the chosen fraction of a step of my position, on each axis.
 2. My partner across midfield has the same distances as I do, on the opposite side.
-3. If the sheets put two of us on one spot, the director is told.
+3. If the sheets put two of us on one spot, halfway included, the director is told.
 4. I count from my nearest yard line, and never across one hash or sideline to reach another.
-5. An evenly spaced rank stays evenly spaced where the other rules allow it, and the director can see where they didn't.
+5. In a set, an evenly spaced rank stays evenly spaced where the other rules allow it, and the director can see where they didn't.
 6. If I hold my position from one set to the next, my sheet doesn't tell me to move.
 7. If my old sheet sends me anywhere but where the new one does, I'm on the reprint list.
 8. If some order of the sets agrees with everyone's rows, my sheet lists my sets as the file does.
 9. I never count from a hash or sideline that's more than 8 steps farther from me than my nearest one.
+10. My step size, to the nearest tenth, takes me from one printed direction to the next in the printed counts. I'm told "Hold" exactly when both lead to the same spot.
+11. If my partner mirrors me at both ends of a move, we get the same step size, and mirrored halfway directions.
+12. Counts never change a set's directions, or what `compare`, `distortion` and `reprints` print.
 
 ## Other rules
 - "Within the fraction" means the whole fraction. Distances are multiples of it, and go to the nearest one unless the other neighbor keeps a rank even.
 - Mirrored pairs are within one set. So at whole steps, a rank can send 1.4 to 2 steps outside the 50, while -1.4 in another set goes to 1.
 - A performer needs a reprint if their old sheet leads to a different spot than the new one in some set, even if the old spot was close enough. Other words for the same spot need none. The old sheets are taken to be from the same drill, field and fraction.
-- A hold doesn't last across a set that the performer misses. When they return they're rounded anew, so they can get another direction for the same position.
+- A hold doesn't last across a set that the performer misses. When they return they're rounded anew, so they can get another direction for the same position, and then a step size in place of "Hold".
 - Evening a rank may put two marchers on one spot, and they're reported.
 - Two marchers are on one spot if their directions lead to less than the fraction apart on both axes. Spots that are counted from different landmarks can be an inch apart without being equal. A warning names one marcher and everyone who's on one spot with them, unless another warning has them all.
 - `distortion` counts a mirrored pair as split if its distances differ, even where they lead to mirrored spots.
@@ -35,4 +38,8 @@ None.
 - A fraction has to be an exact decimal of up to six places, so 1/3 is refused.
 - Performers are in the order in which the file first names them. A performer who's missing from a set has no line for it, and one who's in a set twice is refused.
 - Names that differ only in their spaces' kind or number, in invisible characters or in how an accent is encoded are one name, in the drill and after `--performer`. They're printed with single spaces and nothing invisible. Case counts, so sets 1a and 1A are two sets.
+- The set that needs no counts is the first in the show's order, which may not be the first in the file. Its value isn't used, but is checked like any other, and is enough to make the drill one with counts.
+- "Hold" needs the very same spot, in any words. Spots that are an inch apart make a move with a very large step size, and a move of more than 160 steps a count is "0 to 5".
+- A halfway point is the middle of the two printed spots, and not of the drill's positions. Partners who sit out different sets between two ends don't make the same move.
+- A halfway warning names its marchers in the order of their rows in the set that they're going to. Two who hold on one spot are reported halfway too. Marchers who meet anywhere else along a move aren't looked for.
 - The older module's faults stay as they are, since it stands for the sheets that the band already has.
