@@ -4,6 +4,7 @@ import ./field { Point, Steps }
 import ./names { tidy }
 import ./rank { Member, Rank }
 import ./set_order { Appearance, set_order }
+import ./timing { Counts, Timing }
 
 pub data Marcher { performer: Text, position: Point }
 
@@ -11,9 +12,14 @@ pub data Marcher { performer: Text, position: Point }
 pub data Formation { name: Text, marchers: List<Marcher>, ranks: List<Rank> }
 
 // The sets are in the show's order, and the performers in that in which the file first names them.
-pub type Drill { pub readonly sets: List<Formation>, pub readonly performers: List<Text> }
+pub type Drill {
+  pub readonly sets: List<Formation>,
+  pub readonly performers: List<Text>,
+  pub readonly timing: Timing?,  // This is none if no row gives counts.
+}
   claim @performers.all_distinct(performer => performer)
   claim @sets.all_distinct(set => set.name)
+  claim if @timing is some(timing) { timing.counts.size == @sets.size }
 
   // Nobody is in a set twice, and nobody is left off the list that sheets are printed from.
   claim every set in @sets { set.marchers.all_distinct(marcher => marcher.performer) }
@@ -41,7 +47,14 @@ type Name = Text
 type Coordinate = Steps where -10_000 <= it <= 10_000, "must be from -10000 to 10000 steps"
 
 // `rank` names the ranks that the marcher is in, with semicolons between them.
-data Cells { set: Name, performer: Name, x: Coordinate, y: Coordinate, rank: Name? }
+data Cells {
+  set: Name,
+  performer: Name,
+  x: Coordinate,
+  y: Coordinate,
+  rank: Name?,
+  counts: Counts?,
+}
 
 Cells is csv.Csv
 
@@ -64,6 +77,12 @@ pub PlacedTwice is Shown {
   }
 }
 
+pub data CountsDiffer { line: Int, set: Text, earlier: Counts }
+
+pub CountsDiffer is Shown {
+  fn text(self) -> Text { "counts: set {@set} already has {@earlier}, on line {@line}" }
+}
+
 pub data NoPositions {}
 
 pub NoPositions is Shown {
@@ -78,8 +97,9 @@ pub fn Drill.read(text: Str) -> Drill {
   var reader = csv.named_reader(text, ',')
   reader.rename_columns(name => name.trim().lower_ascii())
 
-  options = csv.RecordOptions { allow_missing: ["rank"], trim_cells: true }
+  options = csv.RecordOptions { allow_missing: ["rank", "counts"], trim_cells: true }
   var sets = Map<Text, List<Row>>(), performers = Set<Text>(), placed = Set<Appearance>()
+  var counts = Map<Text, Counts>()
   while reader.next() {
     invariant every name, rows in sets {
       rows.all_distinct(row => row.performer) and every row in rows {
@@ -93,10 +113,18 @@ pub fn Drill.read(text: Str) -> Drill {
       any appearance in placed { appearance.set == name }
     }
 
-    row = Row(reader.decode<Cells>(options))
+    cells = reader.decode<Cells>(options)
+    row = Row(cells)
     appearance = Appearance { set: row.set, performer: row.performer }
     if placed.has(appearance) {
       fail PlacedTwice { line: reader.line, set: row.set, performer: row.performer }
+    }
+
+    if cells.counts is some(given) {
+      earlier = counts.get_or_insert(row.set, given)
+      if earlier != given {
+        fail CountsDiffer { line: reader.line, set: row.set, earlier }
+      }
     }
 
     placed.add(appearance)
@@ -115,7 +143,8 @@ pub fn Drill.read(text: Str) -> Drill {
     }
   }
 
-  Drill { sets: formations, performers: performers.keys() }
+  timing: Timing? = if counts.is_empty() { none } else { Timing(order, counts) }
+  Drill { sets: formations, performers: performers.keys(), timing }
 }
 
 fn formation_of(name: Str, rows: [Row]) -> Formation {

@@ -9,6 +9,8 @@ fn with_file(text: Str, scene: fn()) {
 
 fn with_drill(rows: Str, scene: fn()) { with_file("set,performer,x,y\n{rows}", scene) }
 
+fn with_counts(rows: Str, scene: fn()) { with_file("set,performer,x,y,counts\n{rows}", scene) }
+
 fn refusal(message: Str) -> CommandResult {
   CommandResult { exit_code: 2, stderr: "coords: {message}\n" }
 }
@@ -522,5 +524,21 @@ test "a damaged drill is converted or refused, without a crash" (position: u16, 
     scenarios.write_file("d.csv", drill)
     outcome = run_command("distortion d.csv")
     expect if outcome.stdout.is_empty() { outcome.exit_code == 2 } else { outcome.exit_code <= 1 }
+  })
+}
+
+test "every command refuses a set that lacks its counts" with scenarios {
+  command = each("sheets", "compare", "distortion", "reprints")
+  with_counts("opener,A,0,0,0\nballad,A,8,0,\ncloser,A,16,0,8\n", () => {
+    expect run_command("{command} d.csv") == refusal("d.csv: set ballad needs counts of at least 1")
+  })
+}
+
+test "counts don't change what's compared, measured or reprinted" with scenarios {
+  command = each("compare", "distortion", "reprints")
+  rows = files.lines()[1..].map(row => "{row},8\n")
+  with_file(files, () => {
+    scenarios.write_file("counted.csv", "set,performer,x,y,rank,counts\n{rows.join("")}")
+    expect run_command("{command} counted.csv") == run_command("{command} d.csv")
   })
 }
