@@ -1,0 +1,67 @@
+// The size of step that takes a marcher from one spot to another in some number of counts.
+import big { Integer }
+import ./field { Point, ticks_per_step }
+
+// `to_five` is how many such steps make five yards, in tenths. So a longer stride has fewer.
+pub type StepSize = hold | to_five(tenths: i128)
+
+pub StepSize is Shown {
+  fn text(self) -> Text {
+    match self {
+      :hold => "Hold"
+      :to_five(tenths) if tenths % 10 == 0 => "{tenths / 10} to 5"
+      :to_five(tenths) => "{tenths / 10}.{tenths % 10} to 5"
+    }
+  }
+}
+
+// N is 8 times the counts, divided by the length in steps. It rounds to `tenths` if it's at least
+// tenths - 1/2 of them, and less than tenths + 1/2. Both sides are squared, to leave out the root.
+pub spec fn is_step_size(size: StepSize, from: Point, to: Point, counts: Int) -> Bool {
+  :to_five(tenths) = size else return from == to
+  length_squared = (to.x - from.x) * (to.x - from.x) + (to.y - from.y) * (to.y - from.y)
+  reach = 20 * 8 * counts * ticks_per_step
+  from != to
+    and tenths >= 0
+    and (tenths == 0 or (2 * tenths - 1) * (2 * tenths - 1) * length_squared <= reach * reach)
+    and reach * reach < (2 * tenths + 1) * (2 * tenths + 1) * length_squared
+}
+
+pub fn StepSize.of(from: Point, to: Point, counts: Int) -> StepSize {
+  claim (result is :hold) == (from == to)
+  claim is_step_size(result, from, to, counts)
+
+  if from == to { return :hold }
+
+  // Floats could put a half on the wrong side. A move across many sets can outgrow even an i128.
+  length_squared = square(to.x - from.x).add(square(to.y - from.y))
+  reach_squared = square(i128(counts) * 160 * ticks_per_step)
+
+  var low: i128 = 0, high: i128 = 1
+  while rounds_to_at_least(high, length_squared, reach_squared) {
+    low = high
+    high *= 2
+  }
+
+  while high - low > 1 {
+    middle = (low + high) / 2
+    if rounds_to_at_least(middle, length_squared, reach_squared) {
+      low = middle
+    } else {
+      high = middle
+    }
+  }
+
+  :to_five(low)
+}
+
+fn rounds_to_at_least(tenths: i128, length_squared: Integer, reach_squared: Integer) -> Bool {
+  square(2 * tenths - 1).mul(length_squared).compare(reach_squared) <= 0
+}
+
+fn square(number: i128) -> Integer {
+  claim result.value() == number * number
+
+  wide = Integer.from_i128(number)
+  wide.mul(wide)
+}
