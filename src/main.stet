@@ -123,8 +123,9 @@ fn output_of(options: Options, grid: Grid, drill: Drill, newer: [Page]) -> Text 
   proved require is_edition_of(drill, newer)
 
   claim if succeeds and options.command is :sheets(_, wanted) {
-    any report.sheets(sheets) returned text {
+    any report.sheets(sheets, timing) returned text {
       result == text
+        and timing == drill.timing
         and performers_to_print(wanted, options.field, grid, drill, newer) returned _
         and (any performers_to_print(_, _, _, _, _) returned performers {
           sheets.map(sheet => sheet.performer) == performers
@@ -151,8 +152,10 @@ fn output_of(options: Options, grid: Grid, drill: Drill, newer: [Page]) -> Text 
 
   level = options.field
   match options.command {
-    :sheets(_, wanted) =>
-      report.sheets(sheets_of(newer, performers_to_print(wanted, level, grid, drill, newer)))
+    :sheets(_, wanted) => {
+      performers = performers_to_print(wanted, level, grid, drill, newer)
+      report.sheets(sheets_of(newer, performers), drill.timing)
+    }
     :compare(_) => report.comparison(pairings(old_pages(level, grid, drill), newer))
     :distortion(_) => report.distortion(grid.fraction, drill, old_pages(level, grid, drill), newer)
     :reprints(_) => {

@@ -5,11 +5,20 @@ import ./distortion { Distortion, unevenness_on }
 import ./drill { Drill, Formation }
 import ./edition { Page }
 import ./field { Axis, ticks_per_step }
+import ./move { Move, moves_of }
 import ./rank as ranks { Rank }
 import ./rounding { Fraction }
-import ./sheet { Sheet }
+import ./sheet { Sheet, SheetLine }
+import ./timing { Timing }
 
-pub fn sheets(all: [Sheet]) -> Text { all.map(sheet => sheet_text(sheet)).join("\n") }
+pub fn sheets(all: [Sheet], timing: Timing?) -> Text {
+  texts = all.map(sheet => match timing {
+    none => sheet_text(sheet)
+    some(known) => counted_sheet_text(sheet, moves_of(sheet.lines, known))
+  })
+
+  texts.join("\n")
+}
 
 fn sheet_text(sheet: Sheet) -> Text {
   claim any unicode.format_table(rows, _) returned table_text {
@@ -26,6 +35,21 @@ fn sheet_text(sheet: Sheet) -> Text {
   }
 
   "Performer {sheet.performer}\n{unicode.format_table(rows, [])}"
+}
+
+fn counted_sheet_text(sheet: Sheet, moves: [Move]) -> Text {
+  require moves.size == sheet.lines.size - 1
+
+  var rows: List<List<Text>> = [["Set", "Counts", "Side to side", "Front to back", "Step size"]]
+  first = sheet.lines[0]
+  rows.push([first.set, "-", first.wording.across, first.wording.deep, "-"])
+  for at, move in moves { rows.push(move_row(move, sheet.lines[at + 1])) }
+
+  "Performer {sheet.performer}\n{unicode.format_table(rows, [])}"
+}
+
+fn move_row(move: Move, to: SheetLine) -> List<Text> {
+  [to.set, "{move.counts}", to.wording.across, to.wording.deep, "{move.step_size}"]
 }
 
 // A line for each half of a direction that leads somewhere else on the new sheet.

@@ -1,21 +1,25 @@
 // Deals an edition's directions out to the performers.
 import ./drill { Drill, Formation }
 import ./edition { Entry, Page, is_edition_of }
+import ./field { Point }
 import ./legacy { Wording }
 
-pub data SheetLine { set: Text, wording: Wording }
+// `set_index` is the set's place in the show, and `spot` is where the words lead.
+pub data SheetLine { set: Text, set_index: Size, wording: Wording, spot: Point }
 
 pub data Sheet { performer: Text, lines: List<SheetLine> }
 
 // The performer's own directions and no others, in the order of the sets.
 pub spec fn own_lines(performer: Text, pages: [Page]) -> [SheetLine] {
-  pages.flat_map(page => lines_from(performer, page.set, page.entries))
+  last = pages.last() else return []
+  at = pages.size - 1
+  own_lines(performer, pages[..at]) + lines_from(performer, last.set, at, last.entries)
 }
 
-spec fn lines_from(performer: Text, set: Text, entries: [Entry]) -> [SheetLine] {
+spec fn lines_from(performer: Text, set: Text, set_index: Size, entries: [Entry]) -> [SheetLine] {
   entries
     .filter(entry => entry.marcher.performer == performer)
-    .map(entry => SheetLine { set, wording: entry.wording })
+    .map(entry => SheetLine { set, set_index, wording: entry.wording, spot: entry.spot })
 }
 
 pub fn sheets_of(pages: [Page], performers: [Text]) -> List<Sheet> {
@@ -32,11 +36,16 @@ pub fn sheets_of(pages: [Page], performers: [Text]) -> List<Sheet> {
       invariant every performer, own in lines {
         own
           == own_lines(performer, pages[..at])
-            + lines_from(performer, page.set, page.entries[..index])
+            + lines_from(performer, page.set, at, page.entries[..index])
       }
 
       if edit lines.get(entry.marcher.performer) is some(own) {
-        own.push(SheetLine { set: page.set, wording: entry.wording })
+        own.push(SheetLine {
+          set: page.set,
+          set_index: at,
+          wording: entry.wording,
+          spot: entry.spot,
+        })
       }
     }
   }
@@ -70,18 +79,18 @@ proof fn one_line_for_first_sets(drill: Drill, pages: [Page], performer: Text, c
   if count > 0 {
     at = count - 1
     one_line_for_first_sets(drill, pages, performer, at)
-    one_line_for_a_set(drill.sets[at], pages[at].entries, performer)
+    one_line_for_a_set(drill.sets[at], at, pages[at].entries, performer)
     prove sets_with(performer, drill.sets[..count])
       == sets_with(performer, drill.sets[..at])
         + if is_in(performer, drill.sets[at]) { [drill.sets[at].name] } else { [] }
   }
 }
 
-proof fn one_line_for_a_set(set: Formation, entries: [Entry], performer: Text) {
+proof fn one_line_for_a_set(set: Formation, at: Size, entries: [Entry], performer: Text) {
   require set.marchers.all_distinct(marcher => marcher.performer)
   require entries.map(entry => entry.marcher) == set.marchers
 
-  claim lines_from(performer, set.name, entries).map(line => line.set)
+  claim lines_from(performer, set.name, at, entries).map(line => line.set)
     == if is_in(performer, set) { [set.name] } else { [] }
 
   prove entries.all_distinct(entry => entry.marcher.performer)
