@@ -15,6 +15,8 @@ import ./old_edition { old_edition }
 import ./report
 import ./rounding { Fraction, Grid }
 import ./sheet { own_lines, sheets_of }
+import ./strides { Limit, strides_of }
+import ./timing { Timing }
 
 // Writes marchers' coordinate sheets, and checks them against the older module's.
 data Options {
@@ -24,14 +26,16 @@ data Options {
 }
 
 type Command =
-  | sheets(drill: cli.File, Sheets)  // print the new sheets
-  | compare(drill: cli.File)         // show where the old and the new sheets differ
-  | distortion(drill: cli.File)      // measure how far both stray from the drill
-  | reprints(drill: cli.File)        // list who needs a new sheet
+  | sheets(drill: cli.File, Sheets)    // print the new sheets
+  | compare(drill: cli.File)           // show where the old and the new sheets differ
+  | distortion(drill: cli.File)        // measure how far both stray from the drill
+  | reprints(drill: cli.File)          // list who needs a new sheet
+  | strides(drill: cli.File, Strides)  // list the moves whose steps are too long
 
 fn Command.drill(self) -> cli.File {
   match self {
-    :sheets(file, _) | :compare(file) | :distortion(file) | :reprints(file) => file
+    :sheets(file, _) | :compare(file) | :distortion(file) | :reprints(file) | :strides(file, _) =>
+      file
   }
 }
 
@@ -40,11 +44,16 @@ data Sheets {
   reprints: Bool,         // print only those that replace an old sheet
 }
 
+data Strides {
+  limit: Limit = 5,  // list the moves that take fewer steps than this to five yards
+}
+
 Options is cli.Cli {
   field as "--field", fraction as "--fraction PART", command as "COMMAND"
 }
 
 Sheets is cli.Cli { performer as "--performer NAME" }
+Strides is cli.Cli { limit as "--limit N" }
 
 type Failure { exit_code: u8, message: Text }
   claim @exit_code > 1
@@ -62,6 +71,11 @@ fn read_drill(file: cli.File) -> Drill {
   Drill.read(text) catch e {
     fail Failure { exit_code: bad_input, message: "{file}: {e}" }
   }
+}
+
+fn timing_for(needed_by: Str, drill: Drill) -> Timing {
+  drill.timing
+    else fail Failure { exit_code: bad_input, message: "{needed_by} needs a drill with counts" }
 }
 
 spec fn is_asked_for(performer: Text, drill: Drill, names: [Text]) -> Bool {
@@ -162,6 +176,10 @@ fn output_of(options: Options, grid: Grid, drill: Drill, newer: [Page]) -> Text 
       all = pairings(old_pages(level, grid, drill), newer)
       listed = needing_reprints(drill.performers, all)
       report.reprints(grid.fraction, listed, drill.performers.size, all)
+    }
+    :strides(_, wanted) => {
+      timing = timing_for("strides", drill)
+      report.long_strides(strides_of(sheets_of(newer, drill.performers), timing), wanted.limit)
     }
   }
 }

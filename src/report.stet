@@ -9,6 +9,7 @@ import ./move { Move, moves_of }
 import ./rank as ranks { Rank }
 import ./rounding { Fraction }
 import ./sheet { Sheet, SheetLine }
+import ./strides { Limit, Stride }
 import ./timing { Timing }
 
 pub fn sheets(all: [Sheet], timing: Timing?) -> Text {
@@ -50,6 +51,20 @@ fn counted_sheet_text(sheet: Sheet, moves: [Move]) -> Text {
 
 fn move_row(move: Move, to: SheetLine) -> List<Text> {
   [to.set, "{move.counts}", to.wording.across, to.wording.deep, "{move.step_size}"]
+}
+
+// A line for each of the moves that's too long.
+pub fn long_strides(all: [Stride], limit: Limit) -> Text {
+  too_long = all.filter(stride => stride.is_too_long(limit))
+  total = "Too long: {too_long.size} of {all.size} moves.\n"
+  if too_long.is_empty() { return total }
+
+  var rows: List<List<Text>> = [["Set", "Performer", "Counts", "Step size"]]
+  for stride in too_long {
+    rows.push([stride.set, stride.performer, "{stride.move.counts}", "{stride.move.step_size}"])
+  }
+
+  "{unicode.format_table(rows, [])}\n{total}"
 }
 
 // A line for each half of a direction that leads somewhere else on the new sheet.
