@@ -34,7 +34,7 @@ fn tangled_drill(edit rng: random.Rng, level: Level, fraction: Steps) -> Drill {
   tenth = fraction.units / 10
   landmarks = Model(:deep, level, fraction).landmarks
   line = rng.below(7)
-  middle_y = (landmarks[line / 2] + landmarks[(line + 1) / 2]) / 2 / 9 / tenth * tenth
+  middle_y = (landmarks[line / 2] + landmarks[(line + 1) / 2]) / 2 / 18 / tenth * tenth
   middle_x = rng.below(3) * 4_000_000
 
   var sets: List<Text> = ["", "", ""]

@@ -1,17 +1,18 @@
 // The field's geometry, from the dimensions that the older module supplies.
 //
-// Lengths are whole numbers of ticks. A tick is a ninth of a millionth of a step, so that both an
-// inch and any number of Steps are exact. Most hashes aren't a decimal number of steps.
+// Lengths are whole numbers of ticks. A tick is an eighteenth of a millionth of a step, so that an
+// inch and any number of Steps are exact, and so is half of either. Most hashes aren't a decimal
+// number of steps.
 import ./legacy { Dimensions }
 
 // A step is 22.5 inches, or 8 to 5 yards.
 pub type Steps = Decimal(6)
 
-pub const ticks_per_step = 9_000_000
-pub const ticks_per_inch = 400_000
+pub const ticks_per_step = 18_000_000
+pub const ticks_per_inch = 800_000
 pub const ticks_per_yard = 36 * ticks_per_inch
 
-pub fn ticks(steps: Steps) -> Int { steps.units * 9 }
+pub fn ticks(steps: Steps) -> Int { steps.units * 18 }
 
 // In ticks. x runs from midfield and is negative on side 1, and y runs from the front sideline.
 pub data Point { x: Int, y: Int }

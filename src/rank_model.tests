@@ -13,7 +13,7 @@ pub fn Model.new(axis: Axis, level: Level, fraction: Steps) -> Model {
   }
 
   inches: List<Int> = [0, hash, 1920 - hash, 1920]
-  Model { axis, spacing: fraction.units * 9, landmarks: inches.map(inch => inch * 400_000) }
+  Model { axis, spacing: fraction.units * 18, landmarks: inches.map(inch => inch * 800_000) }
 }
 
 // The lines that a coordinate can count from, nearest first. They cross no other, and are at most 8
@@ -26,7 +26,7 @@ fn Model.lines_for(self, coordinate: Int) -> List<Int> {
 
   by_distance = lines.sorted_by(line => (line - coordinate).abs())
   shortest = (by_distance[0] - coordinate).abs()
-  by_distance.filter(line => (line - coordinate).abs() - shortest <= 8 * 9_000_000)
+  by_distance.filter(line => (line - coordinate).abs() - shortest <= 8 * 18_000_000)
 }
 
 fn Model.marks_from(self, line: Int, coordinate: Int) -> List<Int> {
