@@ -148,6 +148,9 @@ fn new_entry(grid: Grid, marcher: Marcher, plan: Plan) -> Entry {
   Entry { marcher, wording, direction, spot: direction.spot(grid.field) }
 }
 
+// Goes to the nearest mark from the nearest lines, whatever ranks there are.
+pub fn nearest_entry(grid: Grid, marcher: Marcher) -> Entry { new_entry(grid, marcher, Plan()) }
+
 spec fn is_accurate(grid: Grid, page: Page) -> Bool {
   every entry in page.entries {
     (entry.spot.x - entry.marcher.position.x).abs() < ticks(grid.fraction.size)

@@ -42,6 +42,7 @@ fn Command.drill(self) -> cli.File {
 data Sheets {
   performer: List<Text>,  // print only this performer's
   reprints: Bool,         // print only those that replace an old sheet
+  halfway: Bool,          // add the direction for the middle of each move
 }
 
 data Strides {
@@ -137,9 +138,10 @@ fn output_of(options: Options, grid: Grid, drill: Drill, newer: [Page]) -> Text 
   proved require is_edition_of(drill, newer)
 
   claim if succeeds and options.command is :sheets(_, wanted) {
-    any report.sheets(sheets, timing) returned text {
+    any report.sheets(sheets, timing, halfway) returned text {
       result == text
         and timing == drill.timing
+        and (if wanted.halfway { timing is not none and halfway == grid } else { halfway is none })
         and performers_to_print(wanted, options.field, grid, drill, newer) returned _
         and (any performers_to_print(_, _, _, _, _) returned performers {
           sheets.map(sheet => sheet.performer) == performers
@@ -168,7 +170,12 @@ fn output_of(options: Options, grid: Grid, drill: Drill, newer: [Page]) -> Text 
   match options.command {
     :sheets(_, wanted) => {
       performers = performers_to_print(wanted, level, grid, drill, newer)
-      report.sheets(sheets_of(newer, performers), drill.timing)
+      sheets = sheets_of(newer, performers)
+      if wanted.halfway {
+        report.sheets(sheets, timing_for("--halfway", drill), grid)
+      } else {
+        report.sheets(sheets, drill.timing, none)
+      }
     }
     :compare(_) => report.comparison(pairings(old_pages(level, grid, drill), newer))
     :distortion(_) => report.distortion(grid.fraction, drill, old_pages(level, grid, drill), newer)

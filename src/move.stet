@@ -1,9 +1,12 @@
 // A move takes a performer straight from one line of their sheet to the next.
-import ./sheet { SheetLine }
+import ./halfway { halfway_entry }
+import ./legacy { Wording }
+import ./rounding { Grid }
+import ./sheet { Sheet, SheetLine }
 import ./step_size { StepSize, is_step_size }
 import ./timing { Timing }
 
-pub data Move { counts: Int, step_size: StepSize }
+pub data Move { counts: Int, step_size: StepSize, halfway: Wording? }
 
 pub spec fn is_move(move: Move, from: SheetLine, to: SheetLine, timing: Timing) -> Bool {
   from.set_index < to.set_index < timing.counts.size
@@ -11,17 +14,31 @@ pub spec fn is_move(move: Move, from: SheetLine, to: SheetLine, timing: Timing) 
     and is_step_size(move.step_size, from.spot, to.spot, move.counts)
 }
 
-// Returns the move that arrives at each line but the first.
-pub fn moves_of(lines: [SheetLine], timing: Timing) -> List<Move> {
-  claim result.size == max(lines.size - 1, 0)
-  claim every at, move in result { is_move(move, lines[at], lines[at + 1], timing) }
+// Returns the move that arrives at each line but the first. `halfway` is the grid for their halfway
+// directions, or none if those aren't wanted.
+pub fn moves_of(sheet: Sheet, timing: Timing, halfway: Grid?) -> List<Move> {
+  claim result.size == max(sheet.lines.size - 1, 0)
+  claim every at, move in result { is_move(move, sheet.lines[at], sheet.lines[at + 1], timing) }
 
-  List.filled_by(max(lines.size - 1, 0), at => Move(lines[at], lines[at + 1], timing))
+  List.filled_by(max(sheet.lines.size - 1, 0), at => {
+    Move(sheet.performer, sheet.lines[at], sheet.lines[at + 1], timing, halfway)
+  })
 }
 
-fn Move.new(from: SheetLine, to: SheetLine, timing: Timing) -> Move {
+fn Move.new(
+  performer: Text,
+  from: SheetLine,
+  to: SheetLine,
+  timing: Timing,
+  halfway: Grid?,
+) -> Move {
   claim is_move(result, from, to, timing)
 
   counts = timing.between(from.set_index, to.set_index)
-  Move { counts, step_size: StepSize.of(from.spot, to.spot, counts) }
+  var move = Move { counts, step_size: StepSize.of(from.spot, to.spot, counts), halfway: none }
+  if halfway is some(grid) and from.spot != to.spot and to.set_index == from.set_index + 1 {
+    move.halfway = halfway_entry(grid, performer, from.spot, to.spot).wording
+  }
+
+  move
 }

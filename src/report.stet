@@ -5,17 +5,19 @@ import ./distortion { Distortion, unevenness_on }
 import ./drill { Drill, Formation }
 import ./edition { Page }
 import ./field { Axis, ticks_per_step }
+import ./legacy { Wording }
 import ./move { Move, moves_of }
 import ./rank as ranks { Rank }
-import ./rounding { Fraction }
+import ./rounding { Fraction, Grid }
 import ./sheet { Sheet, SheetLine }
 import ./strides { Limit, Stride }
 import ./timing { Timing }
 
-pub fn sheets(all: [Sheet], timing: Timing?) -> Text {
+// `halfway` is the grid for the halfway lines, or none to leave them out.
+pub fn sheets(all: [Sheet], timing: Timing?, halfway: Grid?) -> Text {
   texts = all.map(sheet => match timing {
     none => sheet_text(sheet)
-    some(known) => counted_sheet_text(sheet, moves_of(sheet.lines, known))
+    some(known) => counted_sheet_text(sheet, moves_of(sheet, known, halfway))
   })
 
   texts.join("\n")
@@ -44,9 +46,17 @@ fn counted_sheet_text(sheet: Sheet, moves: [Move]) -> Text {
   var rows: List<List<Text>> = [["Set", "Counts", "Side to side", "Front to back", "Step size"]]
   first = sheet.lines[0]
   rows.push([first.set, "-", first.wording.across, first.wording.deep, "-"])
-  for at, move in moves { rows.push(move_row(move, sheet.lines[at + 1])) }
+  for at, move in moves {
+    if move.halfway is some(wording) { rows.push(halfway_row(move, wording)) }
+    rows.push(move_row(move, sheet.lines[at + 1]))
+  }
 
   "Performer {sheet.performer}\n{unicode.format_table(rows, [])}"
+}
+
+fn halfway_row(move: Move, wording: Wording) -> List<Text> {
+  counts = "at {move.counts / 2}{if move.counts % 2 == 1 { ".5" } else { "" }}"
+  ["half", counts, wording.across, wording.deep, "-"]
 }
 
 fn move_row(move: Move, to: SheetLine) -> List<Text> {

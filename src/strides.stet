@@ -18,7 +18,7 @@ pub fn Stride.is_too_long(self, limit: Limit) -> Bool {
 // Returns every move but the holds, by set and then in the order of the sheets.
 pub fn strides_of(sheets: [Sheet], timing: Timing) -> List<Stride> {
   claim every sheet in sheets {
-    every at, move in moves_of(sheet.lines, timing) {
+    every at, move in moves_of(sheet, timing, none) {
       to = sheet.lines[at + 1]
       move.step_size is :hold or result.has(Stride {
         set: to.set,
@@ -31,7 +31,7 @@ pub fn strides_of(sheets: [Sheet], timing: Timing) -> List<Stride> {
 
   var strides = List<Stride>()
   for sheet in sheets {
-    for at, move in moves_of(sheet.lines, timing) {
+    for at, move in moves_of(sheet, timing, none) {
       if move.step_size is :hold { continue }
       to = sheet.lines[at + 1]
       strides.push(Stride {
