@@ -9,6 +9,7 @@ import ./crowding { crowds, is_crowded }
 import ./drill { Drill }
 import ./edition { Page, is_edition_of, new_edition }
 import ./field { Field }
+import ./halfway { halfway_pages }
 import ./legacy { Legacy, Level }
 import ./names { tidy }
 import ./old_edition { old_edition }
@@ -38,6 +39,8 @@ fn Command.drill(self) -> cli.File {
       file
   }
 }
+
+fn Command.has_halfway(self) -> Bool { self is :sheets(_, wanted) and wanted.halfway }
 
 data Sheets {
   performer: List<Text>,  // print only this performer's
@@ -191,27 +194,52 @@ fn output_of(options: Options, grid: Grid, drill: Drill, newer: [Page]) -> Text 
   }
 }
 
-// Returns whether there were any.
-fn warn_of_crowds(fraction: Fraction, pages: [Page]) -> Bool {
-  claim result == any page in pages { is_crowded(fraction, page) }
+// Returns whether there were any. `halfway` is empty, or has a page for each set but the first.
+fn warn_of_crowds(fraction: Fraction, pages: [Page], halfway: [Page]) -> Bool {
+  require halfway.is_empty() or halfway.size == pages.size - 1
+
+  claim result == (has_crowd(fraction, pages) or has_crowd(fraction, halfway))
   claim every page in pages {
-    every crowd in crowds(fraction, page) { io.print_error(warning(page.set, crowd)) called }
+    every crowd in crowds(fraction, page) { io.print_error(warning("in", page.set, crowd)) called }
+  }
+
+  claim every page in halfway {
+    every crowd in crowds(fraction, page) {
+      io.print_error(warning("halfway to", page.set, crowd)) called
+    }
   }
 
   var has_warned = false
   for at, page in pages {
-    invariant has_warned == any done in pages[..at] { is_crowded(fraction, done) }
+    if halfway.get(at - 1) is some(on_the_way)
+        and warn_of_page(fraction, "halfway to", on_the_way) {
+      has_warned = true
+    }
 
-    found = crowds(fraction, page)
-    for crowd in found { io.print_error(warning(page.set, crowd)) }
-    if not found.is_empty() { has_warned = true }
+    if warn_of_page(fraction, "in", page) { has_warned = true }
   }
 
   has_warned
 }
 
-fn warning(set: Str, crowd: [Text]) -> Text {
-  "coords: on one spot in set {set}: {crowd.join(", ")}"
+spec fn has_crowd(fraction: Fraction, pages: [Page]) -> Bool {
+  any page in pages { is_crowded(fraction, page) }
+}
+
+// Returns whether there were any.
+fn warn_of_page(fraction: Fraction, when: Str, page: Page) -> Bool {
+  claim result == is_crowded(fraction, page)
+  claim every crowd in crowds(fraction, page) {
+    io.print_error(warning(when, page.set, crowd)) called
+  }
+
+  found = crowds(fraction, page)
+  for crowd in found { io.print_error(warning(when, page.set, crowd)) }
+  not found.is_empty()
+}
+
+fn warning(when: Str, set: Str, crowd: [Text]) -> Text {
+  "coords: on one spot {when} set {set}: {crowd.join(", ")}"
 }
 
 spec fn is_chosen(options: Options, grid: Grid, drill: Drill) -> Bool {
@@ -220,6 +248,16 @@ spec fn is_chosen(options: Options, grid: Grid, drill: Drill) -> Bool {
       level == options.field and grid.field.dimensions == dimensions
     }
     and any read_drill(_) returned read { drill == read }
+}
+
+spec fn is_halfway_for(options: Options, grid: Grid, newer: [Page], halfway: [Page]) -> Bool {
+  if options.command is :sheets(_, wanted) and wanted.halfway {
+    any halfway_pages(used, pages) returned made {
+      used == grid and pages == newer and halfway == made
+    }
+  } else {
+    halfway.is_empty()
+  }
 }
 
 fn run(options: Options) -> u8 {
@@ -242,13 +280,24 @@ fn run(options: Options) -> u8 {
 
   // The warnings go first, since a reader that closes the output early ends the program.
   claim before io.with_stdout(_) {
-    any new_edition(_, _) returned newer { warn_of_crowds(options.fraction, newer) returned _ }
+    any new_edition(grid, _) returned newer {
+      any warn_of_crowds(fraction, pages, halfway) returned _ {
+        fraction == options.fraction
+          and pages == newer
+          and is_halfway_for(options, grid, newer, halfway)
+      }
+    }
   }
 
   claim if succeeds {
-    any new_edition(_, _) returned newer {
-      has_crowd = any page in newer { is_crowded(options.fraction, page) }
-      warn_of_crowds(options.fraction, newer) returned _ and result == if has_crowd { 1 } else { 0 }
+    any new_edition(grid, _) returned newer {
+      any warn_of_crowds(fraction, pages, halfway) returned _ {
+        fraction == options.fraction
+          and pages == newer
+          and is_halfway_for(options, grid, newer, halfway)
+          and result
+            == if has_crowd(fraction, newer) or has_crowd(fraction, halfway) { 1 } else { 0 }
+      }
     }
   }
 
@@ -260,7 +309,8 @@ fn run(options: Options) -> u8 {
 
   pages = new_edition(grid, drill)
   output = output_of(options, grid, drill, pages)
-  has_warned = warn_of_crowds(grid.fraction, pages)
+  halfway: List<Page> = if options.command.has_halfway() { halfway_pages(grid, pages) } else { [] }
+  has_warned = warn_of_crowds(grid.fraction, pages, halfway)
   io.with_stdout(add => add(output)) catch e {
     fail Failure { exit_code: output_lost, message: "the output is incomplete: {e}" }
   }
