@@ -51,6 +51,16 @@ def landmarks_of(level):
             "back sideline": depth}
 
 
+def spot_of(across, deep, landmarks):
+    x = 0
+    if across != "on the 50":
+        side, words, yards = re.fullmatch("Side ([12]): (.*) the (.*)", across).groups()
+        line_x = (50 - (0 if yards == "goal line" else int(yards))) * Fraction(8, 5)
+        x = (line_x + distance(words, "inside")) * (-1 if side == "1" else 1)
+    words, landmark = deep.split(" the ")
+    return x, landmarks[landmark] + distance(words, "in front of")
+
+
 def read_sheets(text, landmarks):
     """Returns {(set, performer): (x, y, the words without their side)}, in steps."""
     spots = {}
@@ -59,14 +69,8 @@ def read_sheets(text, landmarks):
             performer = line.split()[1]
         elif line[:1].isdigit():
             number, across, deep = re.split("  +", line)
-            x = 0
-            if across != "on the 50":
-                side, words, yards = re.fullmatch("Side ([12]): (.*) the (.*)", across).groups()
-                line_x = (50 - (0 if yards == "goal line" else int(yards))) * Fraction(8, 5)
-                x = (line_x + distance(words, "inside")) * (-1 if side == "1" else 1)
-            words, landmark = deep.split(" the ")
-            y = landmarks[landmark] + distance(words, "in front of")
-            spots[int(number), performer] = (x, y, (across.split(": ")[-1], deep))
+            spot = spot_of(across, deep, landmarks)
+            spots[int(number), performer] = (*spot, (across.split(": ")[-1], deep))
     return spots
 
 
@@ -113,13 +117,14 @@ def check(show, level, fraction):
     assert re.search(f"Wrong directions .* 0 of {len(show)}\n", run("distortion", *options).stdout)
 
 
-show = make_show()
-check(show, "high-school", "1/4")
-check(show, "college", "1")
-check(show, "pro", "1/10")
+if __name__ == "__main__":
+    show = make_show()
+    check(show, "high-school", "1/4")
+    check(show, "college", "1")
+    check(show, "pro", "1/10")
 
-# The first performers sit out most sets, so the file doesn't first name the sets in their order.
-rng = random.Random(2)
-with_absences = {(number, performer): place for (number, performer), place in show.items()
-                 if int(performer[1:]) >= 20 or rng.random() < 0.2}
-check(by_performer(with_absences), "high-school", "1/4")
+    # The first performers sit out most sets, so the file doesn't first name the sets in their order.
+    rng = random.Random(2)
+    with_absences = {(number, performer): place for (number, performer), place in show.items()
+                     if int(performer[1:]) >= 20 or rng.random() < 0.2}
+    check(by_performer(with_absences), "high-school", "1/4")
