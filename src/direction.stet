@@ -27,6 +27,8 @@ pub fn Deep.y(self, field: Field) -> Int { field.y_of(@landmark) + ticks(@behind
 
 // Where a marcher who follows the direction ends up.
 pub fn Direction.spot(self, field: Field) -> Point {
+  claim result.x % 2 == 0 and result.y % 2 == 0  // So the middle of two spots is exact.
+
   Point { x: @across.x(field), y: @deep.y(field) }
 }
 

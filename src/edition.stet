@@ -149,7 +149,25 @@ fn new_entry(grid: Grid, marcher: Marcher, plan: Plan) -> Entry {
 }
 
 // Goes to the nearest mark from the nearest lines, whatever ranks there are.
-pub fn nearest_entry(grid: Grid, marcher: Marcher) -> Entry { new_entry(grid, marcher, Plan()) }
+pub fn nearest_entry(grid: Grid, marcher: Marcher) -> Entry {
+  claim result.marcher == marcher and is_nearest_entry(grid, result)
+
+  new_entry(grid, marcher, Plan())
+}
+
+pub spec fn is_nearest_entry(grid: Grid, entry: Entry) -> Bool {
+  Point { x, y } = entry.marcher.position
+  Direction.read(entry.wording, grid.field) == entry.direction
+    and entry.direction.spot(grid.field) == entry.spot
+    and 2 * max((entry.spot.x - x).abs(), (entry.spot.y - y).abs()) <= ticks(grid.fraction.size)
+    and is_nearest_across(grid, entry.direction.across, x)
+    and is_nearest_deep(grid, entry.direction.deep, y)
+    and is_multiple(entry.direction.deep.behind, grid.fraction)
+    and if entry.direction.across is :side(_, from) {
+      is_nearest_yard_line(grid.field, from.yard_line, x)
+        and is_multiple(from.outside, grid.fraction)
+    }
+}
 
 spec fn is_accurate(grid: Grid, page: Page) -> Bool {
   every entry in page.entries {

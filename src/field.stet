@@ -19,6 +19,8 @@ pub data Point { x: Int, y: Int }
 
 pub fn Point.new(x: Steps, y: Steps) -> Point { Point { x: ticks(x), y: ticks(y) } }
 
+pub spec fn are_mirrored(a: Point, b: Point) -> Bool { a.x == -b.x and a.y == b.y }
+
 // Side to side, or front to back.
 pub type Axis = across | deep
 

@@ -169,6 +169,15 @@ fn output_of(options: Options, grid: Grid, drill: Drill, newer: [Page]) -> Text 
     }
   }
 
+  claim if succeeds and options.command is :strides(_, wanted) {
+    any strides_of(sheets, timing) returned strides {
+      report.long_strides(strides, wanted.limit) returned result
+        and timing == drill.timing
+        and sheets.map(sheet => sheet.performer) == drill.performers
+        and every sheet in sheets { sheet.lines == own_lines(sheet.performer, newer) }
+    }
+  }
+
   level = options.field
   match options.command {
     :sheets(_, wanted) => {
@@ -211,6 +220,10 @@ fn warn_of_crowds(fraction: Fraction, pages: [Page], halfway: [Page]) -> Bool {
 
   var has_warned = false
   for at, page in pages {
+    invariant has_warned
+      == ((any done in 0..at { is_crowded(fraction, pages[done]) })
+        or any done in 0..min(at - 1, halfway.size) { is_crowded(fraction, halfway[done]) })
+
     if halfway.get(at - 1) is some(on_the_way)
         and warn_of_page(fraction, "halfway to", on_the_way) {
       has_warned = true

@@ -8,17 +8,38 @@ import ./timing { Timing }
 
 pub data Move { counts: Int, step_size: StepSize, halfway: Wording? }
 
-pub spec fn is_move(move: Move, from: SheetLine, to: SheetLine, timing: Timing) -> Bool {
+spec fn is_move(move: Move, from: SheetLine, to: SheetLine, timing: Timing) -> Bool {
   from.set_index < to.set_index < timing.counts.size
     and move.counts == timing.counts[from.set_index + 1..to.set_index + 1].sum()
     and is_step_size(move.step_size, from.spot, to.spot, move.counts)
 }
 
+// A move has a halfway direction if those are wanted, unless it's a hold or crosses a set.
+spec fn has_own_halfway(
+  move: Move,
+  performer: Text,
+  from: SheetLine,
+  to: SheetLine,
+  halfway: Grid?,
+) -> Bool {
+  if halfway is some(grid) and move.step_size is not :hold and to.set_index - from.set_index == 1 {
+    move.halfway == halfway_entry(grid, performer, from.spot, to.spot).wording
+  } else {
+    move.halfway is none
+  }
+}
+
+pub spec fn are_moves_of(sheet: Sheet, timing: Timing, halfway: Grid?, moves: [Move]) -> Bool {
+  moves.size == max(sheet.lines.size - 1, 0) and every at, move in moves {
+    is_move(move, sheet.lines[at], sheet.lines[at + 1], timing)
+      and has_own_halfway(move, sheet.performer, sheet.lines[at], sheet.lines[at + 1], halfway)
+  }
+}
+
 // Returns the move that arrives at each line but the first. `halfway` is the grid for their halfway
 // directions, or none if those aren't wanted.
 pub fn moves_of(sheet: Sheet, timing: Timing, halfway: Grid?) -> List<Move> {
-  claim result.size == max(sheet.lines.size - 1, 0)
-  claim every at, move in result { is_move(move, sheet.lines[at], sheet.lines[at + 1], timing) }
+  claim are_moves_of(sheet, timing, halfway, result)
 
   List.filled_by(max(sheet.lines.size - 1, 0), at => {
     Move(sheet.performer, sheet.lines[at], sheet.lines[at + 1], timing, halfway)
@@ -32,7 +53,7 @@ fn Move.new(
   timing: Timing,
   halfway: Grid?,
 ) -> Move {
-  claim is_move(result, from, to, timing)
+  claim is_move(result, from, to, timing) and has_own_halfway(result, performer, from, to, halfway)
 
   counts = timing.between(from.set_index, to.set_index)
   var move = Move { counts, step_size: StepSize.of(from.spot, to.spot, counts), halfway: none }

@@ -6,7 +6,7 @@ import ./drill { Drill, Formation }
 import ./edition { Page }
 import ./field { Axis, ticks_per_step }
 import ./legacy { Wording }
-import ./move { Move, moves_of }
+import ./move { Move, are_moves_of, moves_of }
 import ./rank as ranks { Rank }
 import ./rounding { Fraction, Grid }
 import ./sheet { Sheet, SheetLine }
@@ -17,7 +17,7 @@ import ./timing { Timing }
 pub fn sheets(all: [Sheet], timing: Timing?, halfway: Grid?) -> Text {
   texts = all.map(sheet => match timing {
     none => sheet_text(sheet)
-    some(known) => counted_sheet_text(sheet, moves_of(sheet, known, halfway))
+    some(known) => counted_sheet_text(sheet, known, halfway)
   })
 
   texts.join("\n")
@@ -40,13 +40,20 @@ fn sheet_text(sheet: Sheet) -> Text {
   "Performer {sheet.performer}\n{unicode.format_table(rows, [])}"
 }
 
-fn counted_sheet_text(sheet: Sheet, moves: [Move]) -> Text {
-  require moves.size == sheet.lines.size - 1
+fn counted_sheet_text(sheet: Sheet, timing: Timing, halfway: Grid?) -> Text {
+  claim any unicode.format_table(rows, _) returned table_text {
+    result == "Performer {sheet.performer}\n{table_text}" and any moves_of(_, _, _) returned moves {
+      are_moves_of(sheet, timing, halfway, moves) and shows_moves(rows, sheet.lines, moves)
+    }
+  }
 
+  moves = moves_of(sheet, timing, halfway)
   var rows: List<List<Text>> = [["Set", "Counts", "Side to side", "Front to back", "Step size"]]
   first = sheet.lines[0]
   rows.push([first.set, "-", first.wording.across, first.wording.deep, "-"])
   for at, move in moves {
+    invariant shows_moves(rows, sheet.lines, moves[..at])
+
     if move.halfway is some(wording) { rows.push(halfway_row(move, wording)) }
     rows.push(move_row(move, sheet.lines[at + 1]))
   }
@@ -54,27 +61,61 @@ fn counted_sheet_text(sheet: Sheet, moves: [Move]) -> Text {
   "Performer {sheet.performer}\n{unicode.format_table(rows, [])}"
 }
 
+spec fn halfway_count(moves: [Move]) -> Int { moves.count(move => move.halfway is not none) }
+
+// After the headings and the first line, each move has its row, with any halfway row just above it.
+spec fn shows_moves(rows: [List<Text>], lines: [SheetLine], moves: [Move]) -> Bool {
+  moves.size < lines.size
+    and rows.size == 2 + moves.size + halfway_count(moves)
+    and rows[1] == [lines[0].set, "-", lines[0].wording.across, lines[0].wording.deep, "-"]
+    and every at, move in moves {
+      own = 2 + at + halfway_count(moves[..at + 1])
+      rows.get(own) == move_row(move, lines[at + 1])
+        and if move.halfway is some(wording) { rows.get(own - 1) == halfway_row(move, wording) }
+    }
+}
+
 fn halfway_row(move: Move, wording: Wording) -> List<Text> {
+  claim result.get(0) == "half"
+    and result.get(2) == wording.across
+    and result.get(3) == wording.deep
+
   counts = "at {move.counts / 2}{if move.counts % 2 == 1 { ".5" } else { "" }}"
   ["half", counts, wording.across, wording.deep, "-"]
 }
 
 fn move_row(move: Move, to: SheetLine) -> List<Text> {
+  claim result.get(0) == to.set
+    and result.get(2) == to.wording.across
+    and result.get(3) == to.wording.deep
+
   [to.set, "{move.counts}", to.wording.across, to.wording.deep, "{move.step_size}"]
 }
 
 // A line for each of the moves that's too long.
 pub fn long_strides(all: [Stride], limit: Limit) -> Text {
+  claim every stride in all {
+    if stride.move.step_size is :to_five(tenths) and tenths < limit.units {
+      any unicode.format_table(rows, _) returned table_text {
+        result.starts_with(table_text) and any at in 1..rows.size { rows[at] == stride_row(stride) }
+      }
+    }
+  }
+
   too_long = all.filter(stride => stride.is_too_long(limit))
   total = "Too long: {too_long.size} of {all.size} moves.\n"
   if too_long.is_empty() { return total }
 
   var rows: List<List<Text>> = [["Set", "Performer", "Counts", "Step size"]]
-  for stride in too_long {
-    rows.push([stride.set, stride.performer, "{stride.move.counts}", "{stride.move.step_size}"])
-  }
+  for stride in too_long { rows.push(stride_row(stride)) }
 
   "{unicode.format_table(rows, [])}\n{total}"
+}
+
+fn stride_row(stride: Stride) -> List<Text> {
+  claim result.get(0) == stride.set and result.get(1) == stride.performer
+
+  [stride.set, stride.performer, "{stride.move.counts}", "{stride.move.step_size}"]
 }
 
 // A line for each half of a direction that leads somewhere else on the new sheet.

@@ -1,6 +1,6 @@
 // The size of step that takes a marcher from one spot to another in some number of counts.
 import big { Integer }
-import ./field { Point, ticks_per_step }
+import ./field { Point, are_mirrored, ticks_per_step }
 
 // `to_five` is how many such steps make five yards, in tenths. So a longer stride has fewer.
 pub type StepSize = hold | to_five(tenths: i128)
@@ -39,11 +39,16 @@ pub fn StepSize.of(from: Point, to: Point, counts: Int) -> StepSize {
 
   var low: i128 = 0, high: i128 = 1
   while rounds_to_at_least(high, length_squared, reach_squared) {
+    invariant 0 <= low < high and reaches(low, length_squared.value(), reach_squared.value())
+
     low = high
     high *= 2
   }
 
   while high - low > 1 {
+    invariant 0 <= low < high and reaches(low, length_squared.value(), reach_squared.value())
+    invariant not reaches(high, length_squared.value(), reach_squared.value())
+
     middle = (low + high) / 2
     if rounds_to_at_least(middle, length_squared, reach_squared) {
       low = middle
@@ -55,7 +60,13 @@ pub fn StepSize.of(from: Point, to: Point, counts: Int) -> StepSize {
   :to_five(low)
 }
 
+spec fn reaches(tenths: Int, length_squared: Int, reach_squared: Int) -> Bool {
+  tenths == 0 or (2 * tenths - 1) * (2 * tenths - 1) * length_squared <= reach_squared
+}
+
 fn rounds_to_at_least(tenths: i128, length_squared: Integer, reach_squared: Integer) -> Bool {
+  claim tenths == 0 or result == reaches(tenths, length_squared.value(), reach_squared.value())
+
   square(2 * tenths - 1).mul(length_squared).compare(reach_squared) <= 0
 }
 
@@ -64,4 +75,40 @@ fn square(number: i128) -> Integer {
 
   wide = Integer.from_i128(number)
   wide.mul(wide)
+}
+
+// Partners who are on mirrored spots at both ends of a move get the same step size.
+pub proof fn partners_step_alike(
+  from: Point,
+  to: Point,
+  their_from: Point,
+  their_to: Point,
+  counts: Int,
+) {
+  require are_mirrored(from, their_from), are_mirrored(to, their_to)
+
+  claim StepSize.of(from, to, counts) == StepSize.of(their_from, their_to, counts)
+
+  mine = StepSize.of(from, to, counts)
+  has_one_size(mine, StepSize.of(their_from, their_to, counts), from, to, counts)
+}
+
+proof fn has_one_size(a: StepSize, b: StepSize, from: Point, to: Point, counts: Int) {
+  require is_step_size(a, from, to, counts), is_step_size(b, from, to, counts)
+
+  claim a == b
+
+  if a is :to_five(one) and b is :to_five(other) and one != other {
+    square_grows(
+      2 * min(one, other) + 1,
+      2 * max(one, other) - 1,
+      (to.x - from.x) * (to.x - from.x) + (to.y - from.y) * (to.y - from.y),
+    )
+  }
+}
+
+proof fn square_grows(low: Int, high: Int, times: Int) {
+  require 0 <= low <= high, times >= 0
+
+  claim low * low * times <= high * high * times
 }
