@@ -224,6 +224,13 @@ fn warn_of_crowds(fraction: Fraction, pages: [Page], halfway: [Page]) -> Bool {
       == ((any done in 0..at { is_crowded(fraction, pages[done]) })
         or any done in 0..min(at - 1, halfway.size) { is_crowded(fraction, halfway[done]) })
 
+    // Without this, the proof that every halfway warning is printed isn't always found.
+    invariant every done in 0..min(at - 1, halfway.size) {
+      every crowd in crowds(fraction, halfway[done]) {
+        io.print_error(warning("halfway to", halfway[done].set, crowd)) called
+      }
+    }
+
     if halfway.get(at - 1) is some(on_the_way)
         and warn_of_page(fraction, "halfway to", on_the_way) {
       has_warned = true
