@@ -92,6 +92,4 @@ proof fn one_line_for_a_set(set: Formation, at: Size, entries: [Entry], performe
 
   claim lines_from(performer, set.name, at, entries).map(line => line.set)
     == if is_in(performer, set) { [set.name] } else { [] }
-
-  prove entries.all_distinct(entry => entry.marcher.performer)
 }
