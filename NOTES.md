@@ -38,6 +38,7 @@ None.
 - A fraction has to be an exact decimal of up to six places, so 1/3 is refused.
 - Performers are in the order in which the file first names them. A performer who's missing from a set has no line for it, and one who's in a set twice is refused.
 - Names that differ only in their spaces' kind or number, in invisible characters or in how an accent is encoded are one name, in the drill and after `--performer`. They're printed with single spaces and nothing invisible. Case counts, so sets 1a and 1A are two sets.
+- Counts may be written with a sign or zero decimals, so 8.0 is 8.
 - The set that needs no counts is the first in the show's order, which may not be the first in the file. Its value isn't used, but is checked like any other, and is enough to make the drill one with counts.
 - "Hold" needs the very same spot, in any words. Spots that are an inch apart make a move with a very large step size, and a move of more than 160 steps a count is "0 to 5".
 - A halfway point is the middle of the two printed spots, and not of the drill's positions. Partners who sit out different sets between two ends don't make the same move.
