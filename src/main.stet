@@ -14,6 +14,7 @@ import ./legacy { Legacy, Level }
 import ./names { tidy }
 import ./old_edition { old_edition }
 import ./report
+import ./revision { Reprint, Version, reprints_between }
 import ./rounding { Fraction, Grid }
 import ./sheet { own_lines, sheets_of }
 import ./strides { Limit, strides_of }
@@ -27,16 +28,19 @@ data Options {
 }
 
 type Command =
-  | sheets(drill: cli.File, Sheets)    // print the new sheets
-  | compare(drill: cli.File)           // show where the old and the new sheets differ
-  | distortion(drill: cli.File)        // measure how far both stray from the drill
-  | reprints(drill: cli.File)          // list who needs a new sheet
-  | strides(drill: cli.File, Strides)  // list the moves whose steps are too long
+  | sheets(drill: cli.File, Sheets)      // print the new sheets
+  | compare(drill: cli.File)             // show where the old and the new sheets differ
+  | distortion(drill: cli.File)          // measure how far both stray from the drill
+  | reprints(drill: cli.File, Reprints)  // list who needs a new sheet
+  | strides(drill: cli.File, Strides)    // list the moves whose steps are too long
 
 fn Command.drill(self) -> cli.File {
   match self {
-    :sheets(file, _) | :compare(file) | :distortion(file) | :reprints(file) | :strides(file, _) =>
-      file
+    :sheets(file, _)
+      | :compare(file)
+      | :distortion(file)
+      | :reprints(file, _)
+      | :strides(file, _) => file
   }
 }
 
@@ -48,6 +52,10 @@ data Sheets {
   halfway: Bool,          // add the direction for the middle of each move
 }
 
+data Reprints {
+  since: cli.File?,  // compare with the sheets from this drill, and not the older module's
+}
+
 data Strides {
   limit: Limit = 5,  // list the moves that take fewer steps than this to five yards
 }
@@ -57,6 +65,7 @@ Options is cli.Cli {
 }
 
 Sheets is cli.Cli { performer as "--performer NAME" }
+Reprints is cli.Cli { since as "--since PRINTED" }
 Strides is cli.Cli { limit as "--limit N" }
 
 type Failure { exit_code: u8, message: Text }
@@ -101,6 +110,18 @@ fn old_pages(level: Level, grid: Grid, drill: Drill) -> List<Page> {
     words = "{e.wording.across}; {e.wording.deep}"
     fail Failure { exit_code: unreadable, message: "can't read the older module's words: {words}" }
   }
+}
+
+// `file` has the drill that the band's sheets were printed from.
+fn reprints_since(
+  file: cli.File,
+  grid: Grid,
+  revised: Version,
+  performers: [Text],
+) -> List<Reprint> {
+  printed = read_drill(file)
+  pages = new_edition(grid, printed)
+  reprints_between(Version { pages, timing: printed.timing }, revised, performers)
 }
 
 // Whose sheets the `sheets` command prints.
@@ -153,7 +174,7 @@ fn output_of(options: Options, grid: Grid, drill: Drill, newer: [Page]) -> Text 
     }
   }
 
-  claim if succeeds and options.command is :reprints(_) {
+  claim if succeeds and options.command is :reprints(_, wanted) and wanted.since is none {
     any old_edition(_, _, _) returned older {
       any report.reprints(_, listed, _, _) returned text {
         result == text and every performer in drill.performers {
@@ -191,7 +212,12 @@ fn output_of(options: Options, grid: Grid, drill: Drill, newer: [Page]) -> Text 
     }
     :compare(_) => report.comparison(pairings(old_pages(level, grid, drill), newer))
     :distortion(_) => report.distortion(grid.fraction, drill, old_pages(level, grid, drill), newer)
-    :reprints(_) => {
+    :reprints(_, wanted) if wanted.since is some(file) => {
+      revised = Version { pages: newer, timing: drill.timing }
+      listed = reprints_since(file, grid, revised, drill.performers)
+      report.revision(listed, drill.performers.size)
+    }
+    :reprints(_, _) => {
       all = pairings(old_pages(level, grid, drill), newer)
       listed = needing_reprints(drill.performers, all)
       report.reprints(grid.fraction, listed, drill.performers.size, all)

@@ -8,6 +8,7 @@ import ./field { Axis, ticks_per_step }
 import ./legacy { Wording }
 import ./move { Move, are_moves_of, moves_of }
 import ./rank as ranks { Rank }
+import ./revision { Reprint }
 import ./rounding { Fraction, Grid }
 import ./sheet { Sheet, SheetLine }
 import ./strides { Limit, Stride }
@@ -156,7 +157,7 @@ pub fn reprints(fraction: Fraction, listed: [Text], out_of: Size, pairings: [Pai
       and every at, performer in listed { rows[1 + at].first() == performer }
   }
 
-  total = "Reprints: {listed.size} of {out_of}.\n"
+  total = reprint_total(listed.size, out_of)
   if listed.is_empty() { return total }
 
   changes = pairings
@@ -166,14 +167,33 @@ pub fn reprints(fraction: Fraction, listed: [Text], out_of: Size, pairings: [Pai
   for performer in listed {
     wrong = changes[performer].filter(change => change.older.is_wrong(fraction))
     adjusted = changes[performer].filter(change => not change.older.is_wrong(fraction))
-    rows.push([performer, set_names(wrong), set_names(adjusted)])
+    rows.push([
+      performer,
+      set_names(wrong.map(change => change.set)),
+      set_names(adjusted.map(change => change.set)),
+    ])
   }
 
   "{unicode.format_table(rows, [])}\n{total}"
 }
 
-fn set_names(pairings: [Pairing]) -> Text {
-  if pairings.is_empty() { "-" } else { pairings.map(pairing => pairing.set).join(", ") }
+// `listed` is who needs a new sheet after the drill was revised.
+pub fn revision(listed: [Reprint], out_of: Size) -> Text {
+  total = reprint_total(listed.size, out_of)
+  if listed.is_empty() { return total }
+
+  var rows: List<List<Text>> = [["Performer", "Changed in sets", "Dropped from sets"]]
+  for reprint in listed {
+    rows.push([reprint.performer, set_names(reprint.changed), set_names(reprint.dropped)])
+  }
+
+  "{unicode.format_table(rows, [])}\n{total}"
+}
+
+fn reprint_total(count: Size, out_of: Size) -> Text { "Reprints: {count} of {out_of}.\n" }
+
+fn set_names(sets: [Text]) -> Text {
+  if sets.is_empty() { "-" } else { sets.join(", ") }
 }
 
 pub fn distortion(fraction: Fraction, drill: Drill, older: [Page], newer: [Page]) -> Text {
