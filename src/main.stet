@@ -49,6 +49,7 @@ fn Command.has_halfway(self) -> Bool { self is :sheets(_, wanted) and wanted.hal
 data Sheets {
   performer: List<Text>,  // print only this performer's
   reprints: Bool,         // print only those that replace an old sheet
+  since: cli.File?,       // print only those that differ from this drill's
   halfway: Bool,          // add the direction for the middle of each move
 }
 
@@ -64,7 +65,7 @@ Options is cli.Cli {
   field as "--field", fraction as "--fraction PART", command as "COMMAND"
 }
 
-Sheets is cli.Cli { performer as "--performer NAME" }
+Sheets is cli.Cli { performer as "--performer NAME", since as "--since PRINTED" }
 Reprints is cli.Cli { since as "--since PRINTED" }
 Strides is cli.Cli { limit as "--limit N" }
 
@@ -135,13 +136,13 @@ fn performers_to_print(
   proved require is_edition_of(drill, newer)
 
   claim if succeeds { result.all_distinct(performer => performer) }
-  claim if succeeds and not wanted.reprints {
+  claim if succeeds and wanted.since is none and not wanted.reprints {
     every performer: Text {
       result.has(performer) == is_asked_for(performer, drill, wanted.performer)
     }
   }
 
-  claim if succeeds and wanted.reprints {
+  claim if succeeds and wanted.since is none and wanted.reprints {
     any old_edition(_, _, _) returned older {
       every performer: Text {
         result.has(performer)
@@ -152,8 +153,12 @@ fn performers_to_print(
   }
 
   chosen = chosen_performers(drill, wanted.performer)
+  if wanted.since is some(file) {
+    revised = Version { pages: newer, timing: drill.timing }
+    return reprints_since(file, grid, revised, chosen).map(reprint => reprint.performer)
+  }
 
-  // A full run of sheets is the one report that has no use for the old directions.
+  // A full run of sheets has no use for the old directions.
   if not wanted.reprints { return chosen }
   needing_reprints(chosen, pairings(old_pages(level, grid, drill), newer))
 }
