@@ -1,0 +1,106 @@
+#!/usr/bin/env python3
+"""Revises full_show.py's show, and works out the reprints again from the two drills' printed
+sheets. Then it does the same for one performer in very many sets."""
+import random
+import re
+from functools import cache
+
+from full_moves import write
+from full_show import PERFORMERS, SETS, by_performer, landmarks_of, make_show, run, spot_of
+
+
+def sheets_in(text):
+    """Returns {performer: their sheet's text}."""
+    return {sheet.split()[1]: sheet.rstrip("\n") for sheet in text.split("\n\n")}
+
+
+@cache
+def spot_on(level, across, deep):
+    return spot_of(across, deep, landmarks_of(level))
+
+
+def lines_of(sheet, level):
+    """Returns {set: (the spot, the set before, the counts)}, in the sheet's order."""
+    lines, before = {}, None
+    headings, *rows = (re.split("  +", line) for line in sheet.splitlines()[1:])
+    for row in rows:
+        cells = dict(zip(headings, row))
+        spot = spot_on(level, cells["Side to side"], cells["Front to back"])
+        lines[cells["Set"]] = (spot, before, cells.get("Counts", "-"))
+        before = cells["Set"]
+    return lines
+
+
+def check(printed, printed_counts, revised, revised_counts, level, fraction):
+    """Returns the performers who are listed."""
+    write("printed.csv", printed, printed_counts)
+    write("revised.csv", revised, revised_counts)
+    options = ["--field", level, "--fraction", fraction]
+    whole = run("sheets", "revised.csv", *options)
+    earlier = sheets_in(run("sheets", "printed.csv", *options).stdout)
+    later = sheets_in(whole.stdout)
+
+    rows = []
+    for performer, sheet in later.items():
+        if sheet == earlier.get(performer):
+            continue
+        old = lines_of(earlier[performer], level) if performer in earlier else {}
+        new = lines_of(sheet, level)
+        changed = [name for name in new if old.get(name) != new[name]]
+        dropped = [name for name in old if name not in new]
+        if changed or dropped:
+            rows.append([performer, ", ".join(changed) or "-", ", ".join(dropped) or "-"])
+
+    reprints = run("reprints", "revised.csv", "--since", "printed.csv", *options)
+    *table, _, total = reprints.stdout.splitlines()
+    assert [re.split("  +", line) for line in table[1:]] == rows
+    assert total == f"Reprints: {len(rows)} of {len(later)}."
+
+    listed = [row[0] for row in rows]
+    sheets = run("sheets", "revised.csv", "--since", "printed.csv", *options)
+    assert sheets.stdout == "\n".join(f"{later[performer]}\n" for performer in listed)
+    assert sheets.stderr == reprints.stderr == whole.stderr
+
+    itself = run("reprints", "revised.csv", "--since", "revised.csv", *options)
+    assert itself.stdout == f"Reprints: 0 of {len(later)}.\n"
+    return set(listed)
+
+
+def revise(show, rng):
+    """Moves, nudges and drops a few marchers, and replaces the last performer with a new one."""
+    revised = {(number, "New" if performer == f"P{PERFORMERS - 1}" else performer): place
+               for (number, performer), place in show.items()}
+    for marcher in rng.sample(list(revised), 120):
+        x, y, rank = revised[marcher]
+        revised[marcher] = rng.choice([(x + 300, y, rank), (x, y - 1, rank), (x + 9, y, rank)])
+
+    # A rank's mirror image keeps it even, unless both are broken.
+    for number in rng.sample(range(1, SETS + 1), 10):
+        first = 20 * rng.randrange(PERFORMERS // 20)
+        for performer in f"P{first}", f"P{first + 10}":
+            x, y, rank = revised[number, performer]
+            revised[number, performer] = (x, y + 300, rank)
+
+    for marcher in rng.sample(list(revised), 40):
+        del revised[marcher]
+    return revised
+
+
+if __name__ == "__main__":
+    rng = random.Random(4)
+    show = make_show()
+    counts = [0] + [rng.randint(1, 32) for _ in range(SETS)]
+    revised = revise(show, rng)
+    edited = {performer for (_, performer), _ in set(show.items()) ^ set(revised.items())}
+
+    # Some are listed only because of their neighbors, and some keep their sheets.
+    for level, fraction, both in ("high-school", "1/4", counts), ("pro", "1", None):
+        listed = check(show, both, revised, both, level, fraction)
+        assert listed - edited and len(listed) < PERFORMERS
+
+    assert len(check(by_performer(show), None, revised, counts, "college", "1/2")) == PERFORMERS
+
+    # Every other set is dropped, so every one that's left has changed.
+    long = {(number, "P0"): (number % 2000, 0, "") for number in range(1, 20_001)}
+    halved = {marcher: place for marcher, place in long.items() if marcher[0] % 2 == 0}
+    assert check(long, [8] * 20_001, halved, [8] * 20_001, "high-school", "1/4") == {"P0"}
