@@ -14,7 +14,7 @@ import ./legacy { Legacy, Level }
 import ./names { tidy }
 import ./old_edition { old_edition }
 import ./report
-import ./revision { Reprint, Version, reprints_between }
+import ./revision { Reprint, Version, marches_alike, reprints_between }
 import ./rounding { Fraction, Grid }
 import ./sheet { own_lines, sheets_of }
 import ./strides { Limit, strides_of }
@@ -113,6 +113,11 @@ fn old_pages(level: Level, grid: Grid, drill: Drill) -> List<Page> {
   }
 }
 
+// `pages` is the new edition, on this grid, of the drill that was read from `file`.
+spec fn is_version_in(file: cli.File, grid: Grid, drill: Drill, pages: [Page]) -> Bool {
+  read_drill(file) returned drill and new_edition(grid, drill) returned pages
+}
+
 // `file` has the drill that the band's sheets were printed from.
 fn reprints_since(
   file: cli.File,
@@ -120,9 +125,18 @@ fn reprints_since(
   revised: Version,
   performers: [Text],
 ) -> List<Reprint> {
+  claim if succeeds {
+    any new_edition(_, printed) returned pages {
+      is_version_in(file, grid, printed, pages)
+        and result.map(reprint => reprint.performer) == performers.filter(performer => {
+          not marches_alike(performer, Version { drill: printed, pages }, revised)
+        })
+    }
+  }
+
   printed = read_drill(file)
   pages = new_edition(grid, printed)
-  reprints_between(Version { pages, timing: printed.timing }, revised, performers)
+  reprints_between(Version { drill: printed, pages }, revised, performers)
 }
 
 // Whose sheets the `sheets` command prints.
@@ -152,9 +166,27 @@ fn performers_to_print(
     }
   }
 
+  claim if succeeds and wanted.since is some(file) {
+    any new_edition(_, printed) returned pages {
+      is_version_in(file, grid, printed, pages) and every performer: Text {
+        result.has(performer)
+          == (is_asked_for(performer, drill, wanted.performer)
+            and not marches_alike(
+              performer,
+              Version { drill: printed, pages },
+              Version { drill, pages: newer },
+            ))
+      }
+    }
+  }
+
   chosen = chosen_performers(drill, wanted.performer)
+
+  // Without this step, the proof that nobody's sheet is printed twice takes a long search.
+  prove chosen.all_distinct(performer => performer)
+
   if wanted.since is some(file) {
-    revised = Version { pages: newer, timing: drill.timing }
+    revised = Version { drill, pages: newer }
     return reprints_since(file, grid, revised, chosen).map(reprint => reprint.performer)
   }
 
@@ -189,6 +221,23 @@ fn output_of(options: Options, grid: Grid, drill: Drill, newer: [Page]) -> Text 
     }
   }
 
+  claim if succeeds and options.command is :reprints(_, wanted) and wanted.since is some(file) {
+    any new_edition(_, printed) returned pages {
+      is_version_in(file, grid, printed, pages)
+        and any report.revision(listed, out_of) returned text {
+          result == text
+            and out_of == drill.performers.size
+            and listed.map(reprint => reprint.performer) == drill.performers.filter(performer => {
+              not marches_alike(
+                performer,
+                Version { drill: printed, pages },
+                Version { drill, pages: newer },
+              )
+            })
+        }
+    }
+  }
+
   claim if succeeds and options.command is :distortion(_) {
     any report.uneven_ranks(measured, _, pages) returned text {
       measured == drill and pages == newer and result.ends_with(text)
@@ -218,7 +267,7 @@ fn output_of(options: Options, grid: Grid, drill: Drill, newer: [Page]) -> Text 
     :compare(_) => report.comparison(pairings(old_pages(level, grid, drill), newer))
     :distortion(_) => report.distortion(grid.fraction, drill, old_pages(level, grid, drill), newer)
     :reprints(_, wanted) if wanted.since is some(file) => {
-      revised = Version { pages: newer, timing: drill.timing }
+      revised = Version { drill, pages: newer }
       listed = reprints_since(file, grid, revised, drill.performers)
       report.revision(listed, drill.performers.size)
     }
@@ -293,12 +342,15 @@ fn warning(when: Str, set: Str, crowd: [Text]) -> Text {
   "coords: on one spot {when} set {set}: {crowd.join(", ")}"
 }
 
-spec fn is_chosen(options: Options, grid: Grid, drill: Drill) -> Bool {
+spec fn is_chosen_grid(options: Options, grid: Grid) -> Bool {
   grid.fraction == options.fraction
     and any Legacy.dimensions(level) returned dimensions {
       level == options.field and grid.field.dimensions == dimensions
     }
-    and any read_drill(_) returned read { drill == read }
+}
+
+spec fn is_chosen(options: Options, grid: Grid, drill: Drill) -> Bool {
+  is_chosen_grid(options, grid) and read_drill(options.command.drill()) returned drill
 }
 
 spec fn is_halfway_for(options: Options, grid: Grid, newer: [Page], halfway: [Page]) -> Bool {
@@ -317,13 +369,16 @@ fn run(options: Options) -> u8 {
     any output_of(asked, grid, drill, newer) returned output {
       asked == options
         and is_chosen(options, grid, drill)
-        and (any new_edition(_, _) returned pages { newer == pages })
+        and new_edition(grid, drill) returned newer
         and io.printed() == output.bytes
     }
   }
 
-  // Both editions are of the drill that was read, on the chosen field and at the chosen fraction.
-  claim before new_edition(grid, drill) { is_chosen(options, grid, drill) }
+  // Every edition is of a drill that was read, on the chosen field and at the chosen fraction.
+  claim before new_edition(grid, drill) {
+    is_chosen_grid(options, grid) and read_drill(_) returned drill
+  }
+
   claim before old_edition(_, grid, drill) { is_chosen(options, grid, drill) }
   claim before Legacy.directions(level, _, _, marks_per_step) {
     level == options.field and marks_per_step == options.fraction.marks_per_step()
@@ -331,8 +386,8 @@ fn run(options: Options) -> u8 {
 
   // The warnings go first, since a reader that closes the output early ends the program.
   claim before io.with_stdout(_) {
-    any new_edition(grid, _) returned newer {
-      any warn_of_crowds(fraction, pages, halfway) returned _ {
+    any new_edition(grid, drill) returned newer {
+      is_chosen(options, grid, drill) and any warn_of_crowds(fraction, pages, halfway) returned _ {
         fraction == options.fraction
           and pages == newer
           and is_halfway_for(options, grid, newer, halfway)
@@ -341,8 +396,8 @@ fn run(options: Options) -> u8 {
   }
 
   claim if succeeds {
-    any new_edition(grid, _) returned newer {
-      any warn_of_crowds(fraction, pages, halfway) returned _ {
+    any new_edition(grid, drill) returned newer {
+      is_chosen(options, grid, drill) and any warn_of_crowds(fraction, pages, halfway) returned _ {
         fraction == options.fraction
           and pages == newer
           and is_halfway_for(options, grid, newer, halfway)

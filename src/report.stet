@@ -179,6 +179,12 @@ pub fn reprints(fraction: Fraction, listed: [Text], out_of: Size, pairings: [Pai
 
 // `listed` is who needs a new sheet after the drill was revised.
 pub fn revision(listed: [Reprint], out_of: Size) -> Text {
+  claim listed.is_empty() or any unicode.format_table(rows, _) returned table_text {
+    result.starts_with(table_text)
+      and rows.size == 1 + listed.size
+      and every at, reprint in listed { rows[1 + at].first() == reprint.performer }
+  }
+
   total = reprint_total(listed.size, out_of)
   if listed.is_empty() { return total }
 

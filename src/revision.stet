@@ -1,17 +1,36 @@
 // Compares the performers' sheets with those that were printed before the drill was revised.
-import ./edition { Page }
+import ./drill { Drill }
+import ./edition { Page, is_edition_of }
 import ./field { Point }
-import ./sheet { Sheet, sheets_of }
+import ./sheet { Sheet, SheetLine, each_set_once, is_sent, lines_are_entries, own_lines, sheets_of }
 import ./timing { Timing }
 
-// All that the sheets for one version of the drill are made from.
-pub data Version { pages: [Page], timing: Timing? }
+// One version of the drill, and its new edition.
+pub data Version { drill: read Drill, pages: [Page] }
 
 // What a line of a sheet tells its performer, whatever its words. `from` is the set on the line
 // above, and `counts` is none where the sheet has "-" or no counts at all.
 data Arrival { set: Text, spot: Point, from: Text?, counts: Int? }
 
+// The counts on a line, or none where there aren't any.
+spec fn counts_on(lines: [SheetLine], at: Int, timing: Timing?) -> Int? {
+  known = try timing
+  (from, to) = ((try lines.get(at - 1)).set_index, (try lines.get(at)).set_index)
+  if from < to < known.counts.size { known.counts[from + 1..to + 1].sum() } else { none }
+}
+
+spec fn are_arrivals_of(lines: [SheetLine], timing: Timing?, arrivals: [Arrival]) -> Bool {
+  arrivals.size == lines.size and every at, arrival in arrivals {
+    arrival.set == lines[at].set
+      and arrival.spot == lines[at].spot
+      and (if at == 0 { arrival.from is none } else { arrival.from == lines[at - 1].set })
+      and arrival.counts == counts_on(lines, at, timing)
+  }
+}
+
 fn arrivals_of(sheet: Sheet, timing: Timing?) -> List<Arrival> {
+  claim are_arrivals_of(sheet.lines, timing, result)
+
   List.filled_by(sheet.lines.size, at => {
     to = sheet.lines[at]
     from = sheet.lines.get(at - 1)
@@ -27,6 +46,12 @@ pub data Reprint { performer: Text, changed: List<Text>, dropped: List<Text> }
 // This goes by where directions lead, and not by whose position was edited. Evening a rank can send
 // a marcher to another spot when it's only their neighbor who was moved.
 fn Reprint.new(performer: Text, printed: [Arrival], revised: [Arrival]) -> Reprint {
+  claim result.performer == performer
+  claim result.changed.is_empty() == every arrival in revised { printed.has(arrival) }
+  claim result.dropped.is_empty() == every was in printed {
+    any arrival in revised { arrival.set == was.set }
+  }
+
   known = Set.of(printed)
   kept = Set.of(revised.map(arrival => arrival.set))
   Reprint {
@@ -36,18 +61,103 @@ fn Reprint.new(performer: Text, printed: [Arrival], revised: [Arrival]) -> Repri
   }
 }
 
+// The performer's two sheets have the same sets in the same order, with the same spots and counts.
+pub spec fn marches_alike(performer: Text, printed: Version, revised: Version) -> Bool {
+  earlier = own_lines(performer, printed.pages)
+  later = own_lines(performer, revised.pages)
+  earlier.size == later.size and every at, line in later {
+    line.set == earlier[at].set
+      and line.spot == earlier[at].spot
+      and counts_on(later, at, revised.drill.timing) == counts_on(earlier, at, printed.drill.timing)
+  }
+}
+
 // Returns one for each of the performers whose printed sheet has to be replaced.
 pub fn reprints_between(printed: Version, revised: Version, performers: [Text]) -> List<Reprint> {
+  proved require is_edition_of(printed.drill, printed.pages)
+
+  claim result.map(reprint => reprint.performer)
+    == performers.filter(performer => not marches_alike(performer, printed, revised))
+
   earlier = sheets_of(printed.pages, performers)
   later = sheets_of(revised.pages, performers)
-  all = List.filled_by(
-    performers.size,
-    at => Reprint(
-      performers[at],
-      arrivals_of(earlier[at], printed.timing),
-      arrivals_of(later[at], revised.timing),
-    ),
-  )
+  var reprints = List<Reprint>()
+  for at, performer in performers {
+    invariant reprints.map(reprint => reprint.performer)
+      == performers[..at].filter(done => not marches_alike(done, printed, revised))
 
-  all.filter(reprint => not reprint.changed.is_empty() or not reprint.dropped.is_empty())
+    before = arrivals_of(earlier[at], printed.drill.timing)
+    after = arrivals_of(later[at], revised.drill.timing)
+    reprint = Reprint(performer, before, after)
+    is_current = reprint.changed.is_empty() and reprint.dropped.is_empty()
+    prove is_current == marches_alike(performer, printed, revised) by {
+      each_set_once(printed.drill, printed.pages, performer)
+      kept_exactly_when_alike(performer, printed, revised, before, after)
+    }
+
+    if not is_current { reprints.push(reprint) }
+  }
+
+  reprints
+}
+
+spec fn is_chain(arrivals: [Arrival]) -> Bool {
+  every at, arrival in arrivals {
+    if at == 0 { arrival.from is none } else { arrival.from == arrivals[at - 1].set }
+  }
+}
+
+// Each arrival names the set before it, so arrivals that are all known are in their old order.
+proof fn same_start(printed: [Arrival], revised: [Arrival], count: Int) {
+  require is_chain(printed), is_chain(revised), printed.all_distinct(arrival => arrival.set)
+  require every arrival in revised { printed.has(arrival) }
+  require 0 <= count <= revised.size
+
+  claim count <= printed.size and every at in 0..count { printed[at] == revised[at] }
+
+  if count > 0 {
+    same_start(printed, revised, count - 1)
+    prove printed.has(revised[count - 1])
+  }
+}
+
+proof fn kept_exactly_when_alike(
+  performer: Text,
+  printed: Version,
+  revised: Version,
+  before: [Arrival],
+  after: [Arrival],
+) {
+  require are_arrivals_of(own_lines(performer, printed.pages), printed.drill.timing, before)
+  require are_arrivals_of(own_lines(performer, revised.pages), revised.drill.timing, after)
+  require own_lines(performer, printed.pages).all_distinct(line => line.set)
+
+  claim marches_alike(performer, printed, revised)
+    == ((every arrival in after { before.has(arrival) }) and every was in before {
+      any arrival in after { arrival.set == was.set }
+    })
+
+  if every arrival in after { before.has(arrival) } { same_start(before, after, after.size) }
+}
+
+// Whoever keeps their printed sheet is sent just where a new one would send them.
+pub proof fn nobody_is_misled(
+  performer: Text,
+  printed: Version,
+  revised: Version,
+  set: Text,
+  spot: Point,
+) {
+  require marches_alike(performer, printed, revised)
+
+  claim is_sent(performer, printed.pages, set, spot) == is_sent(performer, revised.pages, set, spot)
+
+  lines_are_entries(performer, printed.pages, set, spot)
+  lines_are_entries(performer, revised.pages, set, spot)
+}
+
+pub proof fn no_revision_lists_nobody(version: Version, performers: [Text]) {
+  require is_edition_of(version.drill, version.pages)
+
+  claim reprints_between(version, version, performers).is_empty()
 }

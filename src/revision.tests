@@ -9,8 +9,8 @@ fn listed(columns: Str, printed_rows: Str, revised_rows: Str) -> List<Text> {
   revised = Drill.read("set,performer,x,y{columns}\n{revised_rows}")
   (before, after) = (new_edition(grid, printed), new_edition(grid, revised))
   reprints = reprints_between(
-    Version { pages: before, timing: printed.timing },
-    Version { pages: after, timing: revised.timing },
+    Version { drill: printed, pages: before },
+    Version { drill: revised, pages: after },
     revised.performers,
   )
 

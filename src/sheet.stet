@@ -93,3 +93,29 @@ proof fn one_line_for_a_set(set: Formation, at: Size, entries: [Entry], performe
   claim lines_from(performer, set.name, at, entries).map(line => line.set)
     == if is_in(performer, set) { [set.name] } else { [] }
 }
+
+pub proof fn each_set_once(drill: Drill, pages: [Page], performer: Text) {
+  require is_edition_of(drill, pages)
+
+  claim own_lines(performer, pages).all_distinct(line => line.set)
+
+  one_line_for_each_set(drill, pages, performer)
+  prove sets_with(performer, drill.sets).all_distinct(name => name)
+}
+
+pub spec fn is_sent(performer: Text, pages: [Page], set: Text, spot: Point) -> Bool {
+  any page in pages {
+    page.set == set
+      and any entry in page.entries { entry.marcher.performer == performer and entry.spot == spot }
+  }
+}
+
+// A sheet sends its performer wherever the edition does, and nowhere else.
+pub proof fn lines_are_entries(performer: Text, pages: [Page], set: Text, spot: Point) {
+  claim is_sent(performer, pages, set, spot)
+    == any line in own_lines(performer, pages) { line.set == set and line.spot == spot }
+
+  if pages.size > 0 {
+    lines_are_entries(performer, pages[..pages.size - 1], set, spot)
+  }
+}
