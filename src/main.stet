@@ -182,8 +182,11 @@ fn performers_to_print(
 
   chosen = chosen_performers(drill, wanted.performer)
 
-  // Without this step, the proof that nobody's sheet is printed twice takes a long search.
+  // Without these steps, the proofs about whose sheets are printed take a long search.
   prove chosen.all_distinct(performer => performer)
+  prove every performer: Text {
+    chosen.has(performer) == is_asked_for(performer, drill, wanted.performer)
+  }
 
   if wanted.since is some(file) {
     revised = Version { drill, pages: newer }

@@ -83,9 +83,6 @@ pub fn reprints_between(printed: Version, revised: Version, performers: [Text]) 
   later = sheets_of(revised.pages, performers)
   var reprints = List<Reprint>()
   for at, performer in performers {
-    invariant reprints.map(reprint => reprint.performer)
-      == performers[..at].filter(done => not marches_alike(done, printed, revised))
-
     before = arrivals_of(earlier[at], printed.drill.timing)
     after = arrivals_of(later[at], revised.drill.timing)
     reprint = Reprint(performer, before, after)
@@ -152,6 +149,7 @@ pub proof fn nobody_is_misled(
 
   claim is_sent(performer, printed.pages, set, spot) == is_sent(performer, revised.pages, set, spot)
 
+  // Each edition sends the performer where its sheet does, and the two sheets agree.
   lines_are_entries(performer, printed.pages, set, spot)
   lines_are_entries(performer, revised.pages, set, spot)
 }

@@ -31,7 +31,6 @@ pub fn set_order(rows: [Appearance]) -> List<Text> {
   claim agrees(result, rows) or result == Set.of(rows.map(row => row.set)).keys()
 
   names = Set.of(rows.map(row => row.set)).keys()
-  prove every row in rows { names.has(row.set) }
   links = links_of(names, rows)
   order = linked_order(names.size, links) else {
     prove every other: List<Text> { not agrees(other, rows) } by {

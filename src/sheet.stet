@@ -100,7 +100,6 @@ pub proof fn each_set_once(drill: Drill, pages: [Page], performer: Text) {
   claim own_lines(performer, pages).all_distinct(line => line.set)
 
   one_line_for_each_set(drill, pages, performer)
-  prove sets_with(performer, drill.sets).all_distinct(name => name)
 }
 
 pub spec fn is_sent(performer: Text, pages: [Page], set: Text, spot: Point) -> Bool {
