@@ -109,19 +109,20 @@ def check(show, counts, level, fraction):
     return len(pairs) // 2
 
 
-rng = random.Random(3)
-counts = [rng.randint(1, 96) for _ in range(101)]
-show = {row: place for row, place in make_show().items() if rng.random() < 0.97}
-assert check(show, counts, "high-school", "1/4") > 0
+if __name__ == "__main__":
+    rng = random.Random(3)
+    counts = [rng.randint(1, 96) for _ in range(101)]
+    show = {row: place for row, place in make_show().items() if rng.random() < 0.97}
+    assert check(show, counts, "high-school", "1/4") > 0
 
-# At this fraction, half of the middles are ties.
-first_sets = {row: place for row, place in show.items() if row[0] <= 20}
-check(first_sets, counts, "pro", "1/64")
-assert check(first_sets, counts, "college", "1") > 0
+    # At this fraction, half of the middles are ties.
+    first_sets = {row: place for row, place in show.items() if row[0] <= 20}
+    check(first_sets, counts, "pro", "1/64")
+    assert check(first_sets, counts, "college", "1") > 0
 
-# Each of these performers sits out all but the first set and the last.
-LAST = 20_000
-long_show = {(1, f"P{at}"): (100 * at, 0, "") for at in range(100)}
-long_show |= {(number, "DM"): (0, -400, "") for number in range(1, LAST + 1)}
-long_show |= {(LAST, f"P{at}"): (100 * at, at, "") for at in range(100)}
-check(long_show, [9999] * (LAST + 1), "high-school", "0.01")
+    # Each of these performers sits out all but the first set and the last.
+    LAST = 20_000
+    long_show = {(1, f"P{at}"): (100 * at, 0, "") for at in range(100)}
+    long_show |= {(number, "DM"): (0, -400, "") for number in range(1, LAST + 1)}
+    long_show |= {(LAST, f"P{at}"): (100 * at, at, "") for at in range(100)}
+    check(long_show, [9999] * (LAST + 1), "high-school", "0.01")
