@@ -29,3 +29,32 @@ I ran each of these, and each exits with 0 and no warning. All but 3 are in READ
 6. **Someone who stands still through a set that they sit out can be told to move.** A rank sends x = 5.6 to 5 at whole steps. After a missed set, the same position is sent to 6, at "128 to 5" in place of "Hold".
 7. **`--since` doesn't list a halfway line that comes or goes.** Remove a set that A sits out, and keep A's counts the same. A's new `--halfway` sheet gains a line, but A isn't listed.
 8. **`--since` lists marchers who weren't edited,** which is the open question in NOTES.md. Moving the last of the rank in 3 to x = 9 also lists the middle one, whose spot goes from 3 to 4. I'd keep this, since their printed sheet is out of date.
+
+## 2027-01-08, second review, at f5e5c57
+One more minor bug, which also refuses a drill. Bug 1 above is still there. I found no wrong figure, warning or list.
+
+### What I tried
+- What the first review only ran for crashes. For 3,000 random drills on all three fields at seven fractions, a separate model worked out every cell of `compare`, `distortion`, `reprints` and `strides`, who `sheets --reprints` picks, the halfway lines, and the warnings with their order and exit code. It had its own version of the older module's words. All agreed.
+- In the same drills, which ranks come out even on each axis, against a full search with holds, mirrored pairs and the priorities in NOTES.md. All agreed.
+- Other shapes of show, for time, with each command: 20,000 sets, 50,000 performers, and 1,000 performers in 200 sets. Also 500 blocks of up to 2,025 marchers with rows, files, diagonals and holders, and 1,500 sets of ranks that share depths. The slowest took 3.4 s.
+- Odd, empty and repeated options, drills through pipes and links, the program through a link or without main.foreign, and closed standard streams.
+- Cells that look blank, wide characters, the lines that errors name, and slips in the names of sets, performers and ranks.
+
+### Bug
+**2. A `rank` cell that holds only a no-break space is refused (minor).** Empty cells in a table that's pasted from a web page often have one.
+
+    printf 'set,performer,x,y,rank\n1,A,0,8,\302\240\n' > drill.csv
+    tmp/main sheets drill.csv
+
+- Right answer: A's sheet, with A in no rank. A rank is optional, and NOTES.md says that the kind of space in a name makes no difference. A cell with a plain space is accepted, and so is `r;` followed by a no-break space.
+- What it did: exit 2, with `rank: must be one line of text, and not blank, on line 2`, though a rank may be blank and the cell looks empty. U+200B does the same. A no-break space in a `counts` cell is refused too, with "must be a whole number".
+
+### For the owner to decide
+These follow on from the eight above. I ran each, and each exits with 0 and no warning. Rows are `set,performer,x,y`, and then `counts` where there's a fifth cell.
+
+9. **A slip in a name makes another performer or set.** With `1,T1,0,8,` `2,t1,16,8,8` `3,T1,0,8,8`, T1 is told to hold for 16 counts, and `strides` misses two moves of 4 to 5. With `2,A,0,8` `02,B,0,8`, two marchers on one spot aren't reported, nor are they with sets `1a` and `1A`. Should names that differ only in case or leading zeros get a warning?
+10. **Marchers who are inches apart aren't reported if they get neighboring marks.** `1,A,0.12,8` `1,B,0.13,8` are a quarter of an inch apart in the drill, and under 6 inches on the sheets. With `1,A,-8,8,` `1,B,0.25,0,` `2,A,8,8,8` `2,B,0,16,`, they're 3 inches apart halfway, and `--halfway` says nothing. Should there be a least distance, whatever the fraction?
+11. **A slip in a `rank` cell leaves the rank uneven, and `distortion` shows nothing.** At whole steps, x = 1.4, 3.5 and 5.6 with the ranks `Row 1`, `row 1` and `row 1` go to 1, 4 and 6, with "0 of 2" ranks made uneven. It shows nothing either with a comma for the semicolon, as in `"row 1, file 3"`, or with the rank on its first row alone, as counts may be. Should ranks of one or two be named?
+12. **Sorting the file by set as text reorders the show.** `1,A,0,8,` `10,A,24,8,8` `2,A,8,8,8` prints sets 1, 10 and 2, with step sizes to match. Should numbered sets that are out of order get a warning?
+13. **Someone who stands still far away can cost a rank its evenness.** Two people hold in front of the sideline on side 1, at x = -1.4 and -5.6. At whole steps, a rank that forms on side 2 at 1.4, 3.5 and 5.6 is then left uneven, though neither is anyone's partner. Only `distortion` shows it. Should only true partners be tied together?
+14. **A position far off the field is printed like any other.** An x of 125, typed for 12.5, gives "45 steps outside the goal line". Should that get a warning?
