@@ -15,6 +15,11 @@ fn refusal(message: Str) -> CommandResult {
   CommandResult { exit_code: 2, stderr: "coords: {message}\n" }
 }
 
+// The warnings of these slips in d.csv.
+fn slips(messages: [Text]) -> Text {
+  messages.map(message => "coords: d.csv: {message}\n").join("")
+}
+
 const pair = "1,T1,-2.1,30\n1,T2,2.1,30\n2,T2,16,0\n"
 
 test "each performer gets a sheet" with scenarios {
@@ -49,7 +54,11 @@ test "performers, and sets whose order they disagree on, go as the file first na
 
     """
   with_drill("10,Z,8,0\n2,A,-32,0\n2,Z,-16,0\n10,A,24,0", () => {
-    expect run_command("sheets d.csv") == CommandResult { stdout: sheets }
+    expect run_command("sheets d.csv") == CommandResult {
+      stdout: sheets,
+      stderr: slips(["sets go as first named, though A has 2 before 10"]),
+    }
+
     expect run_command("sheets d.csv --performer A --performer Z --performer A").stdout == sheets
   })
 }
@@ -128,7 +137,7 @@ test "of the sets that could come next, it's the one that the file names first" 
   })
 }
 
-test "a forgotten row at the end leaves the sets as first named, with no warning" with scenarios {
+test "a forgotten row at the end leaves the sets as first named, with a warning" with scenarios {
   sheet = """
     Performer B
     Set  Side to side       Front to back
@@ -138,7 +147,27 @@ test "a forgotten row at the end leaves the sets as first named, with no warning
 
     """
   with_drill("1,A,0,10\n2,A,0,12\n3,A,0,14\n2,B,8,12\n3,B,8,14\n1,B,8,10", () => {
-    expect run_command("sheets d.csv --performer B") == CommandResult { stdout: sheet }
+    expect run_command("sheets d.csv --performer B") == CommandResult {
+      stdout: sheet,
+      stderr: slips(["sets go as first named, though B has 3 before 1"]),
+    }
+  })
+}
+
+test "a forgotten row that puts someone else's sheet out of order gets a warning" with scenarios {
+  sheet = """
+    Performer C
+    Set  Counts  Side to side       Front to back                       Step size
+    1    -       on the 50          12 steps behind the front sideline  -
+    3    8       Side 2: on the 40  12 steps behind the front sideline  4 to 5
+    2    8       Side 2: on the 45  12 steps behind the front sideline  8 to 5
+
+    """
+  with_counts("1,A,0,8,\n3,A,16,8,8\n1,C,0,12,\n2,C,8,12,8\n3,C,16,12,\n2,A,8,8,\n", () => {
+    expect run_command("sheets d.csv --performer C") == CommandResult {
+      stdout: sheet,
+      stderr: "coords: d.csv: sets go as first named, though C has 2 before 3\n",
+    }
   })
 }
 
