@@ -1,5 +1,7 @@
 // These tests run the real main and the real C code on a simulated machine.
+import random
 import server/scenarios { CommandResult, run_command }
+import ./helpers { drawn_rows }
 import ./legacy { Wording }
 
 // Runs a test's commands on a machine that has this drill in the file d.csv.
@@ -169,6 +171,54 @@ test "a forgotten row that puts someone else's sheet out of order gets a warning
       stderr: "coords: d.csv: sets go as first named, though C has 2 before 3\n",
     }
   })
+}
+
+// Each performer's sets, as their printed sheet lists them.
+fn sets_on_sheets(output: Str) -> Map<Text, List<Text>> {
+  var listed = Map<Text, List<Text>>()
+  for sheet in output.split_text("\n\n") {
+    lines = sheet.lines()
+    listed[lines[0].trim_prefix("Performer ")] = lines[2..].map(line => "{line.cut(' ').0}")
+  }
+
+  listed
+}
+
+test "the director is warned exactly when a sheet doesn't list its sets as the file does"
+    with scenarios {
+  var rng = random.new(2), warned = 0
+  with_file(
+    "",
+    () => for _ in 0..200 {
+      rows = drawn_rows(edit rng)
+      if rows.is_empty() { continue }
+
+      var drill = "set,performer,x,y\n"
+      for at, (set, performer) in rows { drill.add("{set},{performer},{at},0\n") }
+      scenarios.write_file("d.csv", drill)
+      outcome = run_command("sheets d.csv")
+      listed = sets_on_sheets(outcome.stdout)
+
+      var against_sheets = List<Text>()
+      for at, (set, performer) in rows {
+        (previous, _) = rows[..at].last_where(row => row.1 == performer) else continue
+        if listed[performer].first_where(name => name == set or name == previous) == set {
+          against_sheets.push(
+            "sets go as first named, though {performer} has {previous} before {set}"
+          )
+        }
+      }
+
+      is_as_filed = listed.all(
+        (performer, sets) => sets == rows.filter(row => row.1 == performer).map(row => row.0)
+      )
+      expect outcome.stderr.is_empty() == is_as_filed
+      expect outcome.stderr == slips(against_sheets.first_items(1)) and outcome.exit_code == 0
+      if not is_as_filed { warned += 1 }
+    },
+  )
+
+  expect warned >= 20
 }
 
 test "the field, the fraction and the performers can be chosen" with scenarios {
