@@ -1,7 +1,7 @@
 # Notes
 
 ## Open questions
-- Should `--since` list a marcher whose own `x` and `y` weren't edited, but whose direction now leads to another spot? The ticket names only those who were edited. But an edit to someone else, or to a rank, can round a marcher another way, and their printed sheet is then out of date. Rule 7 comes first, so they're listed.
+None.
 
 ## Rules that must always hold
 1. Following my printed direction puts me within the chosen fraction of a step of my position, on each axis.
@@ -19,6 +19,8 @@
 13. If the director has moved me to another spot since the sheets were printed, `--since` lists me.
 14. My sheet reads the same with or without `--since`.
 15. A drill that's compared with itself lists nobody.
+16. If my sheet doesn't list my sets as the file does, the director is warned.
+17. A warning of a slip never changes standard output or the exit code.
 
 ## Other rules
 - "Within the fraction" means the whole fraction. Distances are multiples of it, and go to the nearest one unless the other neighbor keeps a rank even.
@@ -43,6 +45,7 @@
 - A fraction has to be an exact decimal of up to six places, so 1/3 is refused.
 - Performers are in the order in which the file first names them. A performer who's missing from a set has no line for it, and one who's in a set twice is refused.
 - Names that differ only in their spaces' kind or number, in invisible characters or in how an accent is encoded are one name, in the drill and after `--performer`. They're printed with single spaces and nothing invisible. Case counts, so sets 1a and 1A are two sets.
+- A drill that's refused gets its error alone, and no warnings of slips.
 - Counts may be written with a sign or zero decimals, so 8.0 is 8.
 - The set that needs no counts is the first in the show's order, which may not be the first in the file. Its value isn't used, but is checked like any other, and is enough to make the drill one with counts.
 - "Hold" needs the very same spot, in any words. Spots that are an inch apart make a move with a very large step size, and a move of more than 160 steps a count is "0 to 5".

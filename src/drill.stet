@@ -3,7 +3,8 @@ import csv
 import ./field { Point, Steps }
 import ./names { tidy }
 import ./rank { Member, Rank }
-import ./set_order { Appearance, set_order }
+import ./set_order { Appearance, first_reversal, set_order }
+import ./slips { Slip }
 import ./timing { Counts, Timing }
 
 pub data Marcher { performer: Text, position: Point }
@@ -15,7 +16,8 @@ pub data Formation { name: Text, marchers: List<Marcher>, ranks: List<Rank> }
 pub type Drill {
   pub readonly sets: List<Formation>,
   pub readonly performers: List<Text>,
-  pub readonly timing: Timing?,  // This is none if no row gives counts.
+  pub readonly timing: Timing?,    // This is none if no row gives counts.
+  pub readonly slips: List<Slip>,  // These are in the order of their warnings.
 }
   claim @performers.all_distinct(performer => performer)
   claim @sets.all_distinct(set => set.name)
@@ -133,7 +135,8 @@ pub fn Drill.read(text: Str) -> Drill {
   }
 
   if sets.is_empty() { fail NoPositions {} }
-  order = set_order(placed.keys())
+  appearances = placed.keys()
+  order = set_order(appearances)
   formations = order.map(name => formation_of(name, sets[name]))
 
   // Without this step, the proof that nobody is left off the list takes a long search.
@@ -144,7 +147,9 @@ pub fn Drill.read(text: Str) -> Drill {
   }
 
   timing: Timing? = if counts.is_empty() { none } else { Timing(order, counts) }
-  Drill { sets: formations, performers: performers.keys(), timing }
+  var slips = List<Slip>()
+  if first_reversal(order, appearances) is some(reversal) { slips.push(:out_of_order(reversal)) }
+  Drill { sets: formations, performers: performers.keys(), timing, slips }
 }
 
 fn formation_of(name: Str, rows: [Row]) -> Formation {

@@ -17,6 +17,7 @@ import ./report
 import ./revision { Reprint, Version, marches_alike, reprints_between }
 import ./rounding { Fraction, Grid }
 import ./sheet { own_lines, sheets_of }
+import ./slips { Slip }
 import ./strides { Limit, strides_of }
 import ./timing { Timing }
 
@@ -85,6 +86,14 @@ fn read_drill(file: cli.File) -> Drill {
   Drill.read(text) catch e {
     fail Failure { exit_code: bad_input, message: "{file}: {e}" }
   }
+}
+
+fn warn_of_slips(file: cli.File, slips: [Slip]) {
+  for slip in slips { io.print_error(slip_warning(file, slip)) }
+}
+
+fn slip_warning(file: cli.File, slip: Slip) -> Text {
+  "coords: {system.unquoted_line("{file}")}: {slip}"
 }
 
 fn timing_for(needed_by: Str, drill: Drill) -> Timing {
@@ -411,6 +420,7 @@ fn run(options: Options) -> u8 {
   }
 
   drill = read_drill(options.command.drill())
+  warn_of_slips(options.command.drill(), drill.slips)
   grid = Grid {
     field: Field { dimensions: Legacy.dimensions(options.field) },
     fraction: options.fraction,

@@ -1212,3 +1212,41 @@ test "a revision's --performer and --halfway go by the revised drill alone" with
       == refusal("--halfway needs a drill with counts")
   })
 }
+
+// Only a slip makes the first differ from the second: A's row for set 2 was added at the end.
+const with_slip =
+  "set,performer,x,y,counts\n1,B,0,0,\n2,B,8,0,8\n3,B,16,0,8\n1,A,0,4,\n3,A,16,0,\n2,A,8,4,"
+
+const without_slip =
+  "set,performer,x,y,counts\n1,B,0,0,\n2,B,8,0,8\n3,B,16,0,8\n1,A,0,4,\n2,A,8,4,\n3,A,16,0,"
+
+test "every command warns of a slip first, and changes nothing else" with scenarios {
+  command = each(
+    "sheets",
+    "sheets --halfway",
+    "sheets --performer Z",
+    "sheets --since missing.csv",
+    "sheets --since d.csv",
+    "compare",
+    "distortion",
+    "reprints",
+    "reprints --since p.csv",
+    "strides",
+  )
+
+  with_revision(without_slip, without_slip, () => {
+    usual = run_command("{command} d.csv")
+    scenarios.write_file("d.csv", with_slip)
+    warnings = slips(["sets go as first named, though A has 3 before 2"])
+    expect run_command("{command} d.csv")
+      == CommandResult { ..usual, stderr: warnings + usual.stderr }
+  })
+}
+
+test "the printed drill's slips get no warning" with scenarios {
+  command = each("sheets", "reprints")
+  with_revision(with_slip, without_slip, () => {
+    expect run_command("{command} d.csv --since p.csv").stderr
+      == "coords: on one spot in set 3: B, A\n"
+  })
+}

@@ -46,6 +46,25 @@ pub fn set_order(rows: [Appearance]) -> List<Text> {
   named
 }
 
+// A performer's row is for `set`, which the show puts before the set of their previous row.
+pub data Reversal { performer: Text, previous: Text, set: Text }
+
+// Returns the one that's highest in the file. `order` has the sets of all the rows.
+pub fn first_reversal(order: [Text], rows: [Appearance]) -> Reversal? {
+  var places = Map<Text, Int>(), latest = Map<Text, Int>()
+  for at, name in order { places[name] = at }
+  for row in rows {
+    own = places[row.set]
+    if latest.get(row.performer) is some(previous) and own < previous {
+      return Reversal { performer: row.performer, previous: order[previous], set: row.set }
+    }
+
+    latest[row.performer] = own
+  }
+
+  none
+}
+
 // Someone goes straight from one set to another. Sets are numbered as they're first named.
 data Link { from: Int, to: Int }
 
