@@ -1250,3 +1250,38 @@ test "the printed drill's slips get no warning" with scenarios {
       == "coords: on one spot in set 3: B, A\n"
   })
 }
+
+test "a heading is read as it looks" with scenarios {
+  sheets = """
+    Performer A
+    Set  Side to side                    Front to back
+    1    Side 2: 2 steps outside the 50  8 steps behind the front sideline
+
+    Performer B
+    Set  Side to side                    Front to back
+    1    Side 2: 4 steps outside the 50  8 steps behind the front sideline
+
+    Performer C
+    Set  Side to side                   Front to back
+    1    Side 2: 2 steps inside the 45  8 steps behind the front sideline
+
+    """
+  header = "set,performer,{each("x", "\u{200b}x")},y,Rank\u{a0}"
+  with_file("{header}\n1,A,1.4,8,r\n1,B,3.8,8,r\n1,C,6.2,8,r\n", () => {
+    expect run_command("sheets d.csv --fraction 1") == CommandResult { stdout: sheets }
+  })
+}
+
+test "a column that's ignored gets a warning, unless its heading is blank" with scenarios {
+  sheet = """
+    Performer A
+    Set  Side to side       Front to back
+    1    on the 50          8 steps behind the front sideline
+    2    Side 2: on the 45  8 steps behind the front sideline
+
+    """
+  with_file("set,performer,x,y,,Count\n1,A,0,8,,\n2,A,8,8,,8\n", () => {
+    expect run_command("sheets d.csv")
+      == CommandResult { stdout: sheet, stderr: slips(["column 6 is ignored: Count"]) }
+  })
+}
