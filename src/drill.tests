@@ -78,6 +78,48 @@ test "a drill is the same however its names are typed" (seed: u64) {
   expect drill.performers == ["T1", "José B", "Jose B"]
 }
 
+fn slips_in(text: Str) -> List<Text> { Drill.read(text).slips.map(slip => "{slip}") }
+
+test "each column is used or warned of, however its heading is typed" (seed: u64) {
+  var rng = random.new(seed)
+  used = [("Set", "1"), ("performer", "A"), ("X", "4"), ("y", "8"), ("Rank", "r"), ("counts", "0")]
+  others = [("ranks", "s"), ("Count", "4"), ("Côté 2", "?"), ("x y", ""), ("", "?")]
+  var columns = copy used[..]
+  columns.extend(others.filter(_ => rng.below(2) == 0))
+  rng.shuffle(edit columns)
+
+  var headings = List<Text>(), warnings = List<Text>()
+  for at, (heading, cell) in columns {
+    headings.push(retyped(edit rng, heading))
+    if heading != "" and not used.has((heading, cell)) {
+      warnings.push("column {at + 1} is ignored: {heading}")
+    }
+  }
+
+  text = "{headings.join(",")}\n{columns.map(column => column.1).join(",")}"
+  drill = Drill.read(text)
+  plain = Drill.read("set,performer,x,y,rank,counts\n1,A,4,8,r,0")
+  expect drill.sets == plain.sets and drill.timing == plain.timing
+  expect slips_in(text) == warnings
+}
+
+test "a heading is printed on one line, with no control characters" {
+  (heading, warnings) = each(
+    ("\"Drum\r\nmajor\"", "column 5 is ignored: Drum major"),
+    ("a\tb\u{2028}c", "column 5 is ignored: a b c"),
+    ("\u{1b}[31mRed \u{7f} \u{202e}ink\u{9b}", "column 5 is ignored: [31mRed ink"),
+    ("\u{1}", ""),
+  )
+
+  expect slips_in("set,performer,x,y,{heading}\n1,A,0,0,").join("\n") == warnings
+}
+
+test "two headings can't look the same" {
+  headings = each("rank,Rank\u{a0}", "note,note", "note,\u{200b}note")
+  expect problem_with("set,performer,x,y,{headings}\n1,A,0,0,,")
+    == "two columns have the same name, on line 1"
+}
+
 test "a name with nothing to see is blank" {
   expect problem_with("set,performer,x,y\n1,{each("\u{a0}", "\u{200b}", "\u{ad}")},0,0")
     == "performer: must be one line of text, and not blank, on line 2"
