@@ -45,6 +45,8 @@ None.
 - A fraction has to be an exact decimal of up to six places, so 1/3 is refused.
 - Performers are in the order in which the file first names them. A performer who's missing from a set has no line for it, and one who's in a set twice is refused.
 - Names that differ only in their spaces' kind or number, in invisible characters or in how an accent is encoded are one name, in the drill and after `--performer`. They're printed with single spaces and nothing invisible. Case counts, so sets 1a and 1A are two sets.
+- Two columns whose headings look the same, or differ only in the case of A to Z, are refused, even if both would be ignored. Blank headings may repeat.
+- In a warning, a heading's tabs and line breaks become spaces, and its other control characters are left out. A heading with nothing else counts as blank.
 - A drill that's refused gets its error alone, and no warnings of slips.
 - Counts may be written with a sign or zero decimals, so 8.0 is 8.
 - The set that needs no counts is the first in the show's order, which may not be the first in the file. Its value isn't used, but is checked like any other, and is enough to make the drill one with counts.

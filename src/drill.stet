@@ -1,10 +1,10 @@
 // A drill: where each performer stands in each set, as read from a CSV file.
 import csv
 import ./field { Point, Steps }
-import ./names { tidy }
+import ./names { column_name, tidy }
 import ./rank { Member, Rank }
 import ./set_order { Appearance, first_reversal, set_order }
-import ./slips { Slip }
+import ./slips { Slip, ignored_columns }
 import ./timing { Counts, Timing }
 
 pub data Marcher { performer: Text, position: Point }
@@ -97,7 +97,8 @@ pub fn Drill.read(text: Str) -> Drill {
   }
 
   var reader = csv.named_reader(text, ',')
-  reader.rename_columns(name => name.trim().lower_ascii())
+  var slips = ignored_columns(reader.names, csv.column_names<Cells>())
+  reader.rename_columns(heading => column_name(heading))
 
   options = csv.RecordOptions { allow_missing: ["rank", "counts"], trim_cells: true }
   var sets = Map<Text, List<Row>>(), performers = Set<Text>(), placed = Set<Appearance>()
@@ -147,7 +148,6 @@ pub fn Drill.read(text: Str) -> Drill {
   }
 
   timing: Timing? = if counts.is_empty() { none } else { Timing(order, counts) }
-  var slips = List<Slip>()
   if first_reversal(order, appearances) is some(reversal) { slips.push(:out_of_order(reversal)) }
   Drill { sets: formations, performers: performers.keys(), timing, slips }
 }

@@ -1,13 +1,28 @@
 // Likely mistakes in a drill's file, which get a warning and change nothing else.
+import ./names { column_name, printable }
 import ./set_order { Reversal }
 
-pub type Slip = out_of_order(Reversal)
+pub type Slip = ignored_column(number: Int, heading: Text) | out_of_order(Reversal)
 
 pub Slip is Shown {
   fn text(self) -> Text {
     match self {
+      :ignored_column(number, heading) => "column {number} is ignored: {heading}"
       :out_of_order(Reversal { performer, previous, set }) =>
         "sets go as first named, though {performer} has {previous} before {set}"
     }
   }
+}
+
+// `headings` are as they were typed, and `known` has the names of the columns that are read.
+pub fn ignored_columns(headings: [Text], known: [Text]) -> List<Slip> {
+  var slips = List<Slip>()
+  for at, heading in headings {
+    shown = printable(heading)
+    if not known.has(column_name(heading)) and not shown.is_empty() {
+      slips.push(:ignored_column(at + 1, shown))
+    }
+  }
+
+  slips
 }
