@@ -1285,3 +1285,70 @@ test "a column that's ignored gets a warning, unless its heading is blank" with 
       == CommandResult { stdout: sheet, stderr: slips(["column 6 is ignored: Count"]) }
   })
 }
+
+test "performers whose names look alike stay separate, and get a warning" with scenarios {
+  list = """
+    Set  Performer  Counts  Step size
+    2    T10        8       4 to 5
+
+    Too long: 1 of 1 moves.
+
+    """
+  rows = "1,T1,0,8,\n1,T10,0,12,\n2,t1,16,8,8\n2,T10,16,12,\n3,T01,0,8,8\n3,T10,16,12,\n"
+  with_counts(rows, () => {
+    expect run_command("strides d.csv")
+      == CommandResult { stdout: list, stderr: slips(["performers look alike: T1, t1, T01"]) }
+  })
+}
+
+test "sets whose names look alike get a warning, since they can hide a shared spot" with scenarios {
+  with_drill("2,A,0,8\n02,B,0,8", () => {
+    outcome = run_command("sheets d.csv")
+    expect outcome.exit_code == 0 and outcome.stderr == slips(["sets look alike: 2, 02"])
+  })
+}
+
+test "ranks whose names look alike in one set get a warning" with scenarios {
+  sheet = """
+    Performer B
+    Set  Side to side       Front to back
+    2    Side 1: on the 35  8 steps behind the front sideline
+
+    """
+  warnings = """
+    coords: d.csv: ranks look alike in set 2: Row 1, row 1
+    coords: on one spot in set 2: A, B
+
+    """
+  with_file("set,performer,x,y,rank\n1,A,-16,8,row 1\n2,A,-24,8,Row 1\n2,B,-24,8,row 1\n", () => {
+    expect run_command("sheets d.csv --performer B")
+      == CommandResult { exit_code: 1, stdout: sheet, stderr: warnings }
+  })
+}
+
+test "slips go by columns, sets, performers and ranks, and then the order" with scenarios {
+  drill = """
+    Note,set,performer,x,y,rank,count
+    ,1a,A,0,0,r,
+    ,2,B,4,0,r;R,
+    ,1a,B,4,0,R,
+    ,2,A,0,0,,
+    ,1A,a,0,0,,
+    """
+  warnings = slips([
+    "column 1 is ignored: Note",
+    "column 7 is ignored: count",
+    "sets look alike: 1a, 1A",
+    "performers look alike: A, a",
+    "ranks look alike in set 1a: r, R",
+    "ranks look alike in set 2: r, R",
+    "sets go as first named, though B has 2 before 1a",
+  ])
+
+  with_file(drill, () => {
+    expect run_command("strides d.csv") == CommandResult {
+      exit_code: 2,
+      stderr: "{warnings}coords: strides needs a drill with counts\n",
+    }
+  })
+}
