@@ -159,6 +159,67 @@ test "the sets take the earliest order that agrees with everyone, or else go as 
   expect reordered >= 100 and with_a_choice >= 100 and with_no_order >= 100
 }
 
+// Names look alike exactly when they're in one of these families.
+const families: List<List<Text>> = [
+  ["1", "01", "001"],
+  ["10", "010"],
+  ["100"],
+  ["0", "00"],
+  ["T"],
+  ["T0", "t00"],
+  ["T1", "t1", "T01"],
+  ["T 1", "t 01"],
+  ["T11"],
+  ["T101", "t0101"],
+  ["2a3", "02A03", "2a003"],
+  ["1.5", "1.05"],
+  ["1.50"],
+  ["Zoé", "zOé"],
+  ["ZoÉ"],
+  ["Zoe"],
+  ["99999999999999999999", "099999999999999999999"],
+]
+
+// The warnings for these names, which are in the file's order and may repeat.
+fn alike_warnings(label: Str, named: [Text]) -> List<Text> {
+  names = Set.of(named).keys()
+  names.filter_map(name => {
+    family = families.first_where(each_family => each_family.has(name)) else panic("it was drawn")
+    alike = names.filter(other => family.has(other))
+    if alike.size > 1 and alike[0] == name { "{label}: {alike.join(", ")}" } else { none }
+  })
+}
+
+test "each group of names that look alike gets one warning, and nothing else does" {
+  var rng = random.new(3), names = families.flat_map(family => family), reordered = 0
+  for _ in 0..500 {
+    rng.shuffle(edit names)
+    show = copy names[..8]
+    rng.shuffle(edit names)
+    var rows = List<(Text, Text, Text)>()
+    for performer in names[..10] {
+      for set in show.filter(_ => rng.below(3) > 0) {
+        rows.push((set, performer, names[rng.below(names.size)]))
+      }
+    }
+
+    lines = rows.map(((set, performer, rank)) => "{set},{performer},0,0,{rank}\n")
+    text = "set,performer,x,y,rank\n{lines.join("")}"
+    order = Drill.read(text).sets.map(set => set.name)
+    var warnings = alike_warnings("sets look alike", rows.map(row => row.0))
+    warnings += alike_warnings("performers look alike", rows.map(row => row.1))
+    for set in order {
+      ranks = rows.filter(row => row.0 == set).map(row => row.2)
+      warnings += alike_warnings("ranks look alike in set {set}", ranks)
+    }
+
+    expect slips_in(text) == warnings
+    if order != Set.of(rows.map(row => row.0)).keys() { reordered += 1 }
+  }
+
+  expect reordered >= 100
+}
+
 fn counts_in(rows: Str) -> List<Counts>? {
   (try Drill.read("set,performer,x,y,Counts\n{rows}").timing).counts
 }
