@@ -1,7 +1,7 @@
 // A drill: where each performer stands in each set, as read from a CSV file.
 import csv
 import ./field { Point, Steps }
-import ./names { column_name, tidy }
+import ./names { column_name, look_alikes, tidy }
 import ./rank { Member, Rank }
 import ./set_order { Appearance, first_reversal, set_order }
 import ./slips { Slip, ignored_columns }
@@ -148,8 +148,23 @@ pub fn Drill.read(text: Str) -> Drill {
   }
 
   timing: Timing? = if counts.is_empty() { none } else { Timing(order, counts) }
+  slips += name_slips(sets.keys(), performers.keys(), formations)
   if first_reversal(order, appearances) is some(reversal) { slips.push(:out_of_order(reversal)) }
   Drill { sets: formations, performers: performers.keys(), timing, slips }
+}
+
+// `sets` and `performers` are as first named, and `formations` are in the show's order.
+fn name_slips(sets: [Text], performers: [Text], formations: [Formation]) -> List<Slip> {
+  var slips = List<Slip>()
+  for names in look_alikes(sets) { slips.push(:sets_alike(names)) }
+  for names in look_alikes(performers) { slips.push(:performers_alike(names)) }
+  for set in formations {
+    for names in look_alikes(set.ranks.map(rank => rank.name)) {
+      slips.push(:ranks_alike(set.name, names))
+    }
+  }
+
+  slips
 }
 
 fn formation_of(name: Str, rows: [Row]) -> Formation {

@@ -2,12 +2,20 @@
 import ./names { column_name, printable }
 import ./set_order { Reversal }
 
-pub type Slip = ignored_column(number: Int, heading: Text) | out_of_order(Reversal)
+pub type Slip =
+  | ignored_column(number: Int, heading: Text)
+  | sets_alike(names: List<Text>)
+  | performers_alike(names: List<Text>)
+  | ranks_alike(set: Text, names: List<Text>)
+  | out_of_order(Reversal)
 
 pub Slip is Shown {
   fn text(self) -> Text {
     match self {
       :ignored_column(number, heading) => "column {number} is ignored: {heading}"
+      :sets_alike(names) => "sets look alike: {names.join(", ")}"
+      :performers_alike(names) => "performers look alike: {names.join(", ")}"
+      :ranks_alike(set, names) => "ranks look alike in set {set}: {names.join(", ")}"
       :out_of_order(Reversal { performer, previous, set }) =>
         "sets go as first named, though {performer} has {previous} before {set}"
     }
