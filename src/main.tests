@@ -1352,3 +1352,26 @@ test "slips go by columns, sets, performers and ranks, and then the order" with 
     }
   })
 }
+
+test "text-direction marks in a name are neither refused nor printed" with scenarios {
+  sheets = """
+    Performer Ann
+    Set  Side to side                    Front to back
+    1    on the 50                       8 steps behind the front sideline
+    2    Side 2: 4 steps outside the 50  8 steps behind the front sideline
+
+    Performer Bo
+    Set  Side to side                    Front to back
+    2    Side 1: 4 steps outside the 50  8 steps behind the front sideline
+
+    """
+  drill = """
+    set,performer,x,y,rank
+    1,\u{202a}Ann\u{202c},0,8,r\u{61c}
+    2\u{200f},Ann\u{200e},4,8,
+    2,\u{2066}Bo\u{2069},-4,8,r
+    """
+  with_file(drill, () => {
+    expect run_command("sheets d.csv") == CommandResult { stdout: sheets }
+  })
+}
