@@ -1,4 +1,5 @@
 import random
+import unicode
 import ./helpers { drawn_rows }
 
 fn problem_with(text: Str) -> Text {
@@ -44,6 +45,41 @@ test "a marcher can be in several ranks, or none, and each set has its own" {
   })
 
   expect described == ["front [1, 0], left [0, 2]", "front [0]"]
+}
+
+// All the characters that have a Unicode property.
+fn chars_with(property: Str) -> List<Char> {
+  var chars = List<Char>()
+  for range in (unicode.property_ranges(property) else panic("it's a property")).chunks(2) {
+    for code in range[0]..=range[1] {
+      chars.push(Char.of(u32(code)) else panic("it's a character"))
+    }
+  }
+
+  chars
+}
+
+test "no invisible character or text-direction mark makes a difference in any name" {
+  plain = Drill.read("set,performer,x,y,rank\n1a,Ann,0,0,r;s")
+  for c in chars_with(each("Bidi_Control", "Default_Ignorable_Code_Point")) {
+    expect Drill.read("set,performer,x,y,rank\n{c}1{c}a,A{c}nn{c},0,0,{c}r{c};{c};s") == plain
+  }
+}
+
+test "every line break and control character is refused in any name" {
+  (before, after) = each(("A", "B"), ("", "A"), ("A", ""))
+  for c in chars_with(each("Cc", "Zl", "Zp")) {
+    // A tab at either end of a cell counts as a space.
+    name = if c == '\t' { "\"A\tB\"" } else { "\"{before}{c}{after}\"" }
+    for (column, row) in [
+      ("set", "{name},A,0,0,"),
+      ("performer", "1,{name},0,0,"),
+      ("rank", "1,A,0,0,{name}"),
+    ] {
+      expect problem_with("set,performer,x,y,rank\n{row}")
+        == "{column}: must be one line of text, and not blank, on line 2"
+    }
+  }
 }
 
 // Another way to type a name, which looks the same on a sheet.
