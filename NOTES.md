@@ -44,7 +44,7 @@ None.
 - Positions may be off the field, up to 10,000 steps on each axis. They count from the goal line or the sideline.
 - A fraction has to be an exact decimal of up to six places, so 1/3 is refused.
 - Performers are in the order in which the file first names them. A performer who's missing from a set has no line for it, and one who's in a set twice is refused.
-- Names that differ only in their spaces' kind or number, in invisible characters or in how an accent is encoded are one name, in the drill and after `--performer`. They're printed with single spaces and nothing invisible. Case counts, so sets 1a and 1A are two sets, though they get a warning.
+- Names that differ only in their spaces' kind or number, in invisible characters, which include all text-direction marks, or in how an accent is encoded are one name, in the drill and after `--performer`. They're printed with single spaces and nothing invisible. Case counts, so sets 1a and 1A are two sets, though they get a warning.
 - In names that look alike, a run of digits is any run of 0 to 9, so 1.05 looks like 1.5. A run of only zeros counts as 0, so T00 looks like T0, and not like T.
 - Two columns whose headings look the same, or differ only in the case of A to Z, are refused, even if both would be ignored. Blank headings may repeat.
 - In a warning, a heading's tabs and line breaks become spaces, and its other control characters are left out. A heading with nothing else counts as blank.

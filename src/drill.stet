@@ -1,7 +1,7 @@
 // A drill: where each performer stands in each set, as read from a CSV file.
 import csv
 import ./field { Point, Steps }
-import ./names { column_name, look_alikes, tidy }
+import ./names { column_name, is_control, look_alikes, tidy }
 import ./rank { Member, Rank }
 import ./set_order { Appearance, first_reversal, set_order }
 import ./slips { Slip, ignored_columns }
@@ -42,7 +42,7 @@ spec fn are_among(members: [Member], marchers: [Marcher]) -> Bool {
 
 // Names are printed, so they mustn't be able to break a line or control a terminal.
 type Name = Text
-  where not tidy(it).is_empty() and not it.chars.any(c => c.is_unsafe_to_print()),
+  where not tidy(it).is_empty() and not it.chars.any(c => is_control(c)),
     "must be one line of text, and not blank"
 
 // This is some miles, and keeps sums of lengths far from overflowing.

@@ -1,12 +1,18 @@
 // The names of sets, performers, ranks and columns.
 import unicode
 
+// These include all the marks that set the direction of text.
+fn is_invisible(c: Char) -> Bool { unicode.is_default_ignorable(c) }
+
+// These include tabs and line breaks.
+pub fn is_control(c: Char) -> Bool { c.is_unsafe_to_print() and not is_invisible(c) }
+
 // Gives one spelling to names that look the same, since they mean the same. A spreadsheet doesn't
 // show odd spaces, invisible characters or whether an accent is a character of its own.
 pub fn tidy(name: Str) -> Text {
   var visible = ""
   for c in name.chars {
-    if not unicode.is_default_ignorable(c) { visible.push_char(c) }
+    if not is_invisible(c) { visible.push_char(c) }
   }
 
   unicode.nfc(unicode.words(visible).join(" "))
@@ -18,7 +24,7 @@ pub fn column_name(heading: Str) -> Text { tidy(heading).lower_ascii() }
 pub fn printable(heading: Str) -> Text {
   var safe = ""
   for c in heading.chars {
-    if c.is_space() or not c.is_unsafe_to_print() { safe.push_char(c) }
+    if c.is_space() or not is_control(c) { safe.push_char(c) }
   }
 
   tidy(safe)
