@@ -1375,3 +1375,31 @@ test "text-direction marks in a name are neither refused nor printed" with scena
     expect run_command("sheets d.csv") == CommandResult { stdout: sheets }
   })
 }
+
+test "cells that look empty are empty, and a row of them is skipped" with scenarios {
+  sheet = """
+    Performer A
+    Set  Counts  Side to side       Front to back                      Step size
+    1    -       Side 1: on the 45  8 steps behind the front sideline  -
+    2    8       on the 50          8 steps behind the front sideline  8 to 5
+
+    """
+  drill = """
+    set,performer,x,y,rank,counts
+    1,A,\u{200e}-8,8\u{a0},\u{a0},\u{200b}
+    ,,,,,
+    2,A,0,8,\u{200b},\u{a0}8
+    \u{a0},,, ,,
+
+    """
+  with_file(drill, () => {
+    expect run_command("sheets d.csv") == CommandResult { stdout: sheet }
+  })
+}
+
+test "a row with anything in it still needs its performer" with scenarios {
+  with_drill("1,A,0,8\n,,,\n2,\u{200e}\u{a0},4,8\n", () => {
+    expect run_command("compare d.csv")
+      == refusal("d.csv: performer: must be one line of text, and not blank, on line 4")
+  })
+}
