@@ -21,6 +21,7 @@ None.
 15. A drill that's compared with itself lists nobody.
 16. If my sheet doesn't list my sets as the file does, the director is warned.
 17. A warning of a slip never changes standard output or the exit code.
+18. Odd spaces and invisible characters around a value or heading never change what's printed, or whether my drill is accepted.
 
 ## Other rules
 - "Within the fraction" means the whole fraction. Distances are multiples of it, and go to the nearest one unless the other neighbor keeps a rank even.
@@ -46,6 +47,8 @@ None.
 - Performers are in the order in which the file first names them. A performer who's missing from a set has no line for it, and one who's in a set twice is refused.
 - Names that differ only in their spaces' kind or number, in invisible characters, which include all text-direction marks, or in how an accent is encoded are one name, in the drill and after `--performer`. They're printed with single spaces and nothing invisible. Case counts, so sets 1a and 1A are two sets, though they get a warning.
 - In names that look alike, a run of digits is any run of 0 to 9, so 1.05 looks like 1.5. A run of only zeros counts as 0, so T00 looks like T0, and not like T.
+- Spaces of any kind, tabs and invisible characters are ignored on both sides of a cell's quotes. Inside a number they're refused.
+- A row that looks empty is skipped whatever its number of cells, even above the header, and still counts in line numbers. A cell with a line break or another control character doesn't count as empty.
 - Two columns whose headings look the same, or differ only in the case of A to Z, are refused, even if both would be ignored. Blank headings may repeat.
 - In a warning, a heading's tabs and line breaks become spaces, and its other control characters are left out. A heading with nothing else counts as blank.
 - A drill that's refused gets its error alone, and no warnings of slips.

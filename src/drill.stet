@@ -6,6 +6,7 @@ import ./rank { Member, Rank }
 import ./set_order { Appearance, first_reversal, set_order }
 import ./slips { Slip, ignored_columns }
 import ./timing { Counts, Timing }
+import ./trimming { trim_cells }
 
 pub data Marcher { performer: Text, position: Point }
 
@@ -96,11 +97,12 @@ pub fn Drill.read(text: Str) -> Drill {
     any set_order(_) returned names { result.sets.map(set => set.name) == names }
   }
 
-  var reader = csv.named_reader(text, ',')
+  trimmed = trim_cells(text)
+  var reader = csv.named_reader(trimmed, ',')
   var slips = ignored_columns(reader.names, csv.column_names<Cells>())
   reader.rename_columns(heading => column_name(heading))
 
-  options = csv.RecordOptions { allow_missing: ["rank", "counts"], trim_cells: true }
+  options = csv.RecordOptions { allow_missing: ["rank", "counts"] }
   var sets = Map<Text, List<Row>>(), performers = Set<Text>(), placed = Set<Appearance>()
   var counts = Map<Text, Counts>()
   while reader.next() {

@@ -7,6 +7,11 @@ fn is_invisible(c: Char) -> Bool { unicode.is_default_ignorable(c) }
 // These include tabs and line breaks.
 pub fn is_control(c: Char) -> Bool { c.is_unsafe_to_print() and not is_invisible(c) }
 
+// What's ignored around a value. A line break isn't, so a name that has one is refused.
+pub fn is_padding(c: Char) -> Bool {
+  is_invisible(c) or c == '\t' or (c.is_space() and not is_control(c))
+}
+
 // Gives one spelling to names that look the same, since they mean the same. A spreadsheet doesn't
 // show odd spaces, invisible characters or whether an accent is a character of its own.
 pub fn tidy(name: Str) -> Text {
