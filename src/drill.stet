@@ -3,7 +3,7 @@ import csv
 import ./field { Point, Steps }
 import ./names { column_name, is_control, look_alikes, tidy }
 import ./rank { Member, Rank }
-import ./set_order { Appearance, first_reversal, set_order }
+import ./set_order { Appearance, agrees, first_reversal, set_order }
 import ./slips { Slip, ignored_columns }
 import ./timing { Counts, Timing }
 import ./trimming { trim_cells }
@@ -97,6 +97,13 @@ pub fn Drill.read(text: Str) -> Drill {
     any set_order(_) returned names { result.sets.map(set => set.name) == names }
   }
 
+  // The order is warned of exactly when it goes against someone's rows.
+  claim if succeeds {
+    any set_order(rows) returned names {
+      agrees(names, rows) == every slip in result.slips { slip is not :out_of_order(_) }
+    }
+  }
+
   trimmed = trim_cells(text)
   var reader = csv.named_reader(trimmed, ',')
   var slips = ignored_columns(reader.names, csv.column_names<Cells>())
@@ -157,6 +164,8 @@ pub fn Drill.read(text: Str) -> Drill {
 
 // `sets` and `performers` are as first named, and `formations` are in the show's order.
 fn name_slips(sets: [Text], performers: [Text], formations: [Formation]) -> List<Slip> {
+  claim every slip in result { slip is not :out_of_order(_) }
+
   var slips = List<Slip>()
   for names in look_alikes(sets) { slips.push(:sets_alike(names)) }
   for names in look_alikes(performers) { slips.push(:performers_alike(names)) }

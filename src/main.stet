@@ -89,6 +89,8 @@ fn read_drill(file: cli.File) -> Drill {
 }
 
 fn warn_of_slips(file: cli.File, slips: [Slip]) {
+  claim every slip in slips { io.print_error(slip_warning(file, slip)) called }
+
   for slip in slips { io.print_error(slip_warning(file, slip)) }
 }
 
@@ -394,6 +396,18 @@ fn run(options: Options) -> u8 {
   claim before old_edition(_, grid, drill) { is_chosen(options, grid, drill) }
   claim before Legacy.directions(level, _, _, marks_per_step) {
     level == options.field and marks_per_step == options.fraction.marks_per_step()
+  }
+
+  // DRILL's slips are warned of even if the command then fails, and PRINTED's never are.
+  claim before output_of(_, _, drill, _) {
+    read_drill(options.command.drill()) returned drill
+      and warn_of_slips(options.command.drill(), drill.slips) returned _
+  }
+
+  claim before warn_of_slips(file, slips) {
+    file == options.command.drill()
+      and output_of never called
+      and any read_drill(source) returned drill { source == file and slips == drill.slips }
   }
 
   // The warnings go first, since a reader that closes the output early ends the program.

@@ -7,7 +7,7 @@ pub data Appearance { set: Text, performer: Text }
 spec fn place(order: [Text], set: Text) -> Int { order.find(set) else order.size }
 
 // Of any two of a performer's rows, the one that's higher in the file has the earlier set.
-spec fn agrees(order: [Text], rows: [Appearance]) -> Bool {
+pub spec fn agrees(order: [Text], rows: [Appearance]) -> Bool {
   every at, row in rows {
     every above in 0..at {
       if rows[above].performer == row.performer {
@@ -51,9 +51,25 @@ pub data Reversal { performer: Text, previous: Text, set: Text }
 
 // Returns the one that's highest in the file. `order` has the sets of all the rows.
 pub fn first_reversal(order: [Text], rows: [Appearance]) -> Reversal? {
+  proved require order.all_distinct(name => name), rows.all_distinct(row => row)
+
+  // There's one exactly when someone's sets don't go as the file has them.
+  claim (result is none) == agrees(order, rows)
+
   var places = Map<Text, Int>(), latest = Map<Text, Int>()
-  for at, name in order { places[name] = at }
-  for row in rows {
+  for at, name in order {
+    invariant every known, its_place in places { order.get(its_place) == known }
+
+    places[name] = at
+  }
+
+  for at, row in rows {
+    invariant has_latest_sets(latest, order, rows, at)
+    invariant every done in 0..at {
+      above = last_row(rows, done, rows[done].performer)
+      above == -1 or place(order, rows[above].set) < place(order, rows[done].set)
+    }
+
     own = places[row.set]
     if latest.get(row.performer) is some(previous) and own < previous {
       return Reversal { performer: row.performer, previous: order[previous], set: row.set }
@@ -62,6 +78,7 @@ pub fn first_reversal(order: [Text], rows: [Appearance]) -> Reversal? {
     latest[row.performer] = own
   }
 
+  proof first_rows_agree(order, rows, rows.size)
   none
 }
 

@@ -24,6 +24,8 @@ pub Slip is Shown {
 
 // `headings` are as they were typed, and `known` has the names of the columns that are read.
 pub fn ignored_columns(headings: [Text], known: [Text]) -> List<Slip> {
+  claim every slip in result { slip is :ignored_column(_, _) }
+
   var slips = List<Slip>()
   for at, heading in headings {
     shown = printable(heading)
