@@ -5,29 +5,22 @@ None.
 
 ## Rules that must always hold
 1. Following my printed direction puts me within the chosen fraction of a step of my position, on each axis.
-2. My partner across midfield has the same distances as I do, on the opposite side.
+2. My partner across midfield has the same distances as I do, on the opposite side. If they mirror me at both ends of a move, we get the same step size, and mirrored halfway directions.
 3. If the sheets put two of us on one spot, halfway included, the director is told.
-4. I count from my nearest yard line, and never across one hash or sideline to reach another.
+4. I count from my nearest yard line. I never count across one hash or sideline to reach another, or from one that's more than 8 steps farther from me than my nearest.
 5. In a set, an evenly spaced rank stays evenly spaced where the other rules allow it, and the director can see where they didn't.
 6. If I hold my position from one set to the next, my sheet doesn't tell me to move.
-7. If my old sheet sends me anywhere but where the new one does, I'm on the reprint list. With `--since`, my old sheet is the one from the printed drill.
-8. If some order of the sets agrees with everyone's rows, my sheet lists my sets as the file does.
-9. I never count from a hash or sideline that's more than 8 steps farther from me than my nearest one.
-10. My step size, to the nearest tenth, takes me from one printed direction to the next in the printed counts. I'm told "Hold" exactly when both lead to the same spot.
-11. If my partner mirrors me at both ends of a move, we get the same step size, and mirrored halfway directions.
-12. Counts never change a set's directions, or what `compare`, `distortion` and `reprints` without `--since` print.
-13. If the director has moved me to another spot since the sheets were printed, `--since` lists me.
-14. My sheet reads the same with or without `--since`.
-15. A drill that's compared with itself lists nobody.
-16. If my sheet doesn't list my sets as the file does, the director is warned.
-17. A warning of a slip never changes standard output or the exit code.
-18. Odd spaces and invisible characters around a value or heading never change what's printed, or whether my drill is accepted.
+7. If my old sheet sends me anywhere but where the new one does, I'm on the reprint list. With `--since`, my old sheet is the one from the printed drill, and a drill that's compared with itself lists nobody.
+8. If some order of the sets agrees with everyone's rows, my sheet lists my sets as the file does. Whenever it doesn't list them so, the director is warned.
+9. My step size, to the nearest tenth, takes me from one printed direction to the next in the printed counts. I'm told "Hold" exactly when both lead to the same spot.
+10. A warning of a slip never changes standard output or the exit code.
+11. Odd spaces and invisible characters around a value or heading never change what's printed, or whether my drill is accepted.
 
 ## Other rules
 - "Within the fraction" means the whole fraction. Distances are multiples of it, and go to the nearest one unless the other neighbor keeps a rank even.
 - Mirrored pairs are within one set. So at whole steps, a rank can send 1.4 to 2 steps outside the 50, while -1.4 in another set goes to 1.
 - Without `--since`, a performer needs a reprint if the older module's sheet leads to a different spot than the new one in some set, even if the old spot was close enough. Other words for the same spot need none. The old sheets are taken to be from the same drill, field and fraction.
-- With `--since`, a set is changed for a performer if their direction leads to another spot, if they weren't in it, if they come to it from another set or it has become or stopped being their first, or if the counts on their line differ. Other words for the same spot aren't a change. A renamed set is one that's dropped and one that's new.
+- With `--since`, other words for the same spot aren't a change. A renamed set is one that's dropped and one that's new.
 - Step sizes and halfway lines aren't compared by `--since`. So moving someone in one set doesn't list the next, and a halfway line that comes or goes with a set that they sit out lists nothing, if their counts stay the same.
 - A hold doesn't last across a set that the performer misses. When they return they're rounded anew, so they can get another direction for the same position, and then a step size in place of "Hold".
 - Evening a rank may put two marchers on one spot, and they're reported.
@@ -57,4 +50,3 @@ None.
 - "Hold" needs the very same spot, in any words. Spots that are an inch apart make a move with a very large step size, and a move of more than 160 steps a count is "0 to 5".
 - A halfway point is the middle of the two printed spots, and not of the drill's positions. Partners who sit out different sets between two ends don't make the same move.
 - A halfway warning names its marchers in the order of their rows in the set that they're going to. Two who hold on one spot are reported halfway too. Marchers who meet anywhere else along a move aren't looked for.
-- The older module's faults stay as they are, since it stands for the sheets that the band already has.
