@@ -13,16 +13,24 @@ fn with_drill(rows: Str, scene: fn()) { with_file("set,performer,x,y\n{rows}", s
 
 fn with_counts(rows: Str, scene: fn()) { with_file("set,performer,x,y,counts\n{rows}", scene) }
 
+// The printed drill is in p.csv, and the revised one in d.csv.
+fn with_revision(printed: Str, revised: Str, scene: fn()) {
+  with_file(revised, () => {
+    scenarios.write_file("p.csv", printed)
+    scene()
+  })
+}
+
 fn refusal(message: Str) -> CommandResult {
   CommandResult { exit_code: 2, stderr: "coords: {message}\n" }
 }
 
 // The warnings of these slips in d.csv.
-fn slips(messages: [Text]) -> Text {
+fn slip_warnings(messages: [Text]) -> Text {
   messages.map(message => "coords: d.csv: {message}\n").join("")
 }
 
-const pair = "1,T1,-2.1,30\n1,T2,2.1,30\n2,T2,16,0\n"
+const pair_rows = "1,T1,-2.1,30\n1,T2,2.1,30\n2,T2,16,0\n"
 
 test "each performer gets a sheet" with scenarios {
   sheets = """
@@ -36,7 +44,7 @@ test "each performer gets a sheet" with scenarios {
     2    Side 2: on the 40               on the front sideline
 
     """
-  with_drill(pair, () => {
+  with_drill(pair_rows, () => {
     expect run_command("sheets d.csv") == CommandResult { stdout: sheets }
   })
 }
@@ -58,7 +66,7 @@ test "performers, and sets whose order they disagree on, go as the file first na
   with_drill("10,Z,8,0\n2,A,-32,0\n2,Z,-16,0\n10,A,24,0", () => {
     expect run_command("sheets d.csv") == CommandResult {
       stdout: sheets,
-      stderr: slips(["sets go as first named, though A has 2 before 10"]),
+      stderr: slip_warnings(["sets go as first named, though A has 2 before 10"]),
     }
 
     expect run_command("sheets d.csv --performer A --performer Z --performer A").stdout == sheets
@@ -151,7 +159,7 @@ test "a forgotten row at the end leaves the sets as first named, with a warning"
   with_drill("1,A,0,10\n2,A,0,12\n3,A,0,14\n2,B,8,12\n3,B,8,14\n1,B,8,10", () => {
     expect run_command("sheets d.csv --performer B") == CommandResult {
       stdout: sheet,
-      stderr: slips(["sets go as first named, though B has 3 before 1"]),
+      stderr: slip_warnings(["sets go as first named, though B has 3 before 1"]),
     }
   })
 }
@@ -213,7 +221,8 @@ test "the director is warned exactly when a sheet doesn't list its sets as the f
         (performer, sets) => sets == rows.filter(row => row.1 == performer).map(row => row.0)
       )
       expect outcome.stderr.is_empty() == is_as_filed
-      expect outcome.stderr == slips(against_sheets.first_items(1)) and outcome.exit_code == 0
+      expect outcome.stderr == slip_warnings(against_sheets.first_items(1))
+        and outcome.exit_code == 0
       if not is_as_filed { warned += 1 }
     },
   )
@@ -228,14 +237,14 @@ test "the field, the fraction and the performers can be chosen" with scenarios {
     1    Side 1: 2.1 steps outside the 50  2 steps in front of the front hash
 
     """
-  with_drill(pair, () => {
+  with_drill(pair_rows, () => {
     expect run_command("sheets d.csv --field college --fraction 1/10 --performer T1")
       == CommandResult { stdout: sheet }
   })
 }
 
 test "bad input prints no sheets" with scenarios {
-  with_drill(pair, () => {
+  with_drill(pair_rows, () => {
     expect run_command("sheets x") == refusal("x: no such file or folder")
     expect run_command("sheets d.csv --performer T3") == refusal("the drill has no performer T3")
     expect run_command("sheets d.csv --fraction 1/3").exit_code == 2
@@ -302,7 +311,7 @@ test "a performer gets one whole sheet, however their accent was typed" with sce
 }
 
 // The old sheets send B to side 1, split C from D, and have other words for E's spot.
-const faults = "1,A,-2,0\n1,B,2,0\n1,C,-10.125,0\n1,D,10.125,0\n1,E,12,0\n2,B,3,0\n2,A,0,0"
+const misprinted_rows = "1,A,-2,0\n1,B,2,0\n1,C,-10.125,0\n1,D,10.125,0\n1,E,12,0\n2,B,3,0\n2,A,0,0"
 
 test "the comparison shows what moves, and how far off each sheet is" with scenarios {
   comparison = """
@@ -314,7 +323,7 @@ test "the comparison shows what moves, and how far off each sheet is" with scena
     Directions: 7. Moved: 3. Only reworded: 1.
 
     """
-  with_drill(faults, () => {
+  with_drill(misprinted_rows, () => {
     expect run_command("compare d.csv") == CommandResult { stdout: comparison }
   })
 }
@@ -328,7 +337,7 @@ test "a sheet is reprinted if it leads elsewhere, and not if it's only reworded"
     Reprints: 2 of 5.
 
     """
-  with_drill(faults, () => {
+  with_drill(misprinted_rows, () => {
     expect run_command("reprints d.csv") == CommandResult { stdout: list }
     expect run_command("sheets d.csv --reprints")
       == run_command("sheets d.csv --performer B --performer C")
@@ -336,7 +345,7 @@ test "a sheet is reprinted if it leads elsewhere, and not if it's only reworded"
 }
 
 test "reprinted sheets can be narrowed to some performers" with scenarios {
-  with_drill(faults, () => {
+  with_drill(misprinted_rows, () => {
     expect run_command("sheets d.csv --reprints --performer C --performer A")
       == run_command("sheets d.csv --performer C")
     expect run_command("sheets d.csv --reprints --performer A") == CommandResult {}
@@ -405,9 +414,10 @@ test "distortion is measured on both editions" with scenarios {
   })
 }
 
-// The new sheets even the first file by counting C from the sideline. C then holds, which leaves
-// the second file uneven, though the old sheets have it even. Set 2 also has two shared spots.
-const files = """
+// The new sheets even the first rank by counting C from the sideline, an inch from C's old spot. C
+// then holds, which leaves the second rank uneven, though the old sheets have it even. Set 2 also
+// has two shared spots.
+const inch_off_drill = """
   set,performer,x,y,rank
   1,A,-16.1,12,first
   1,B,-16.1,14,first
@@ -440,7 +450,7 @@ test "a change of an inch from front to back is compared and reprinted" with sce
     Reprints: 1 of 12.
 
     """
-  with_file(files, () => {
+  with_file(inch_off_drill, () => {
     expect run_command("compare d.csv").stdout == comparison
     expect run_command("reprints d.csv").stdout == list
   })
@@ -463,11 +473,11 @@ test "a rank that's uneven by an inch, on just one edition, is counted and liste
     2    second        even   even  0.056
 
     """
-  with_file(files, () => { expect run_command("distortion d.csv").stdout == measured })
+  with_file(inch_off_drill, () => { expect run_command("distortion d.csv").stdout == measured })
 }
 
-// One set, with a file of three on the 50 at these depths.
-fn file_at(a: Int, b: Int, c: Int) -> Text {
+// One set, with a rank of three on the 50 at these depths.
+fn three_deep_at(a: Int, b: Int, c: Int) -> Text {
   "set,performer,x,y,rank\n1,A,0,{a},file\n1,B,0,{b},file\n1,C,0,{c},file\n"
 }
 
@@ -486,7 +496,7 @@ test "a marcher on a hash isn't sent to count from the other one" with scenarios
     1    on the 50     2.75 steps behind the back hash
 
     """
-  with_file(file_at(32, 44, 56), () => {
+  with_file(three_deep_at(32, 44, 56), () => {
     expect run_command("sheets d.csv --field college") == CommandResult { stdout: sheets }
   })
 }
@@ -521,14 +531,14 @@ test "a rank that needs too long a count is left uneven, and distortion shows it
     1    file          even  0.056  0.056
 
     """
-  with_file(file_at(0, 16, 32), () => {
+  with_file(three_deep_at(0, 16, 32), () => {
     expect run_command("sheets d.csv") == CommandResult { stdout: sheets }
     expect run_command("distortion d.csv") == CommandResult { stdout: measured }
   })
 }
 
 test "a file is evened by a count that's within the limit, and not by one past it" with scenarios {
-  drill = "{file_at(10, 14, 18)}2,A,8,10,file\n2,B,8,14.25,file\n2,C,8,18.5,file\n"
+  drill = "{three_deep_at(10, 14, 18)}2,A,8,10,file\n2,B,8,14.25,file\n2,C,8,18.5,file\n"
   sheets = """
     Performer A
     Set  Side to side       Front to back
@@ -572,7 +582,7 @@ test "whether an old direction is wrong or adjusted goes by the chosen fraction"
 
 test "old words that can't be read stop a report, and not just leave it short" with scenarios {
   command = each("sheets --reprints", "compare", "distortion", "reprints")
-  with_drill(pair, () => {
+  with_drill(pair_rows, () => {
     Legacy.directions.answer_next(Wording {
       across: "Side 1: on the 55",
       deep: "on the front hash",
@@ -615,8 +625,8 @@ test "every command refuses a set that lacks its counts" with scenarios {
 
 test "counts don't change what's compared, measured or reprinted" with scenarios {
   command = each("compare", "distortion", "reprints")
-  rows = files.lines()[1..].map(row => "{row},8\n")
-  with_file(files, () => {
+  rows = inch_off_drill.lines()[1..].map(row => "{row},8\n")
+  with_file(inch_off_drill, () => {
     scenarios.write_file("counted.csv", "set,performer,x,y,rank,counts\n{rows.join("")}")
     expect run_command("{command} counted.csv") == run_command("{command} d.csv")
   })
@@ -780,7 +790,7 @@ test "a limit is a number above 0 with at most one decimal place" with scenarios
 }
 
 test "strides and --halfway refuse a drill without counts" with scenarios {
-  with_drill(pair, () => {
+  with_drill(pair_rows, () => {
     expect run_command("strides d.csv") == refusal("strides needs a drill with counts")
     expect run_command("sheets d.csv --halfway") == refusal("--halfway needs a drill with counts")
   })
@@ -918,11 +928,6 @@ test "halfway, a holder is at their printed spot, even where a rank put them" wi
   with_file(drill, () => {
     expect run_command("sheets d.csv --fraction 1 --halfway").stderr == warnings
   })
-}
-
-// The printed drill is in p.csv, and the revised one in d.csv.
-fn with_revision(printed: Str, revised: Str, scene: fn()) {
-  scenarios.run(main, autostart: false, files: [("p.csv", printed), ("d.csv", revised)], scene)
 }
 
 test "a revision lists whoever was moved, and not whoever was only nudged" with scenarios {
@@ -1119,7 +1124,7 @@ test "a printed drill that's missing or bad is named, and nothing is printed" wi
 }
 
 test "the older module's directions play no part in a revision" with scenarios {
-  with_drill(pair, () => {
+  with_drill(pair_rows, () => {
     expect run_command("reprints d.csv --since d.csv")
       == CommandResult { stdout: "Reprints: 0 of 2.\n" }
     expect run_command("sheets d.csv --since d.csv {each("", "--reprints")}") == CommandResult {}
@@ -1214,10 +1219,10 @@ test "a revision's --performer and --halfway go by the revised drill alone" with
 }
 
 // Only a slip makes the first differ from the second: A's row for set 2 was added at the end.
-const with_slip =
+const late_row_drill =
   "set,performer,x,y,counts\n1,B,0,0,\n2,B,8,0,8\n3,B,16,0,8\n1,A,0,4,\n3,A,16,0,\n2,A,8,4,"
 
-const without_slip =
+const in_order_drill =
   "set,performer,x,y,counts\n1,B,0,0,\n2,B,8,0,8\n3,B,16,0,8\n1,A,0,4,\n2,A,8,4,\n3,A,16,0,"
 
 test "every command warns of a slip first, and changes nothing else" with scenarios {
@@ -1234,10 +1239,10 @@ test "every command warns of a slip first, and changes nothing else" with scenar
     "strides",
   )
 
-  with_revision(without_slip, without_slip, () => {
+  with_revision(in_order_drill, in_order_drill, () => {
     usual = run_command("{command} d.csv")
-    scenarios.write_file("d.csv", with_slip)
-    warnings = slips(["sets go as first named, though A has 3 before 2"])
+    scenarios.write_file("d.csv", late_row_drill)
+    warnings = slip_warnings(["sets go as first named, though A has 3 before 2"])
     expect run_command("{command} d.csv")
       == CommandResult { ..usual, stderr: warnings + usual.stderr }
   })
@@ -1245,7 +1250,7 @@ test "every command warns of a slip first, and changes nothing else" with scenar
 
 test "the printed drill's slips get no warning" with scenarios {
   command = each("sheets", "reprints")
-  with_revision(with_slip, without_slip, () => {
+  with_revision(late_row_drill, in_order_drill, () => {
     expect run_command("{command} d.csv --since p.csv").stderr
       == "coords: on one spot in set 3: B, A\n"
   })
@@ -1282,7 +1287,7 @@ test "a column that's ignored gets a warning, unless its heading is blank" with 
     """
   with_file("set,performer,x,y,,Count\n1,A,0,8,,\n2,A,8,8,,8\n", () => {
     expect run_command("sheets d.csv")
-      == CommandResult { stdout: sheet, stderr: slips(["column 6 is ignored: Count"]) }
+      == CommandResult { stdout: sheet, stderr: slip_warnings(["column 6 is ignored: Count"]) }
   })
 }
 
@@ -1296,15 +1301,17 @@ test "performers whose names look alike stay separate, and get a warning" with s
     """
   rows = "1,T1,0,8,\n1,T10,0,12,\n2,t1,16,8,8\n2,T10,16,12,\n3,T01,0,8,8\n3,T10,16,12,\n"
   with_counts(rows, () => {
-    expect run_command("strides d.csv")
-      == CommandResult { stdout: list, stderr: slips(["performers look alike: T1, t1, T01"]) }
+    expect run_command("strides d.csv") == CommandResult {
+      stdout: list,
+      stderr: slip_warnings(["performers look alike: T1, t1, T01"]),
+    }
   })
 }
 
 test "sets whose names look alike get a warning, since they can hide a shared spot" with scenarios {
   with_drill("2,A,0,8\n02,B,0,8", () => {
     outcome = run_command("sheets d.csv")
-    expect outcome.exit_code == 0 and outcome.stderr == slips(["sets look alike: 2, 02"])
+    expect outcome.exit_code == 0 and outcome.stderr == slip_warnings(["sets look alike: 2, 02"])
   })
 }
 
@@ -1335,7 +1342,7 @@ test "slips go by columns, sets, performers and ranks, and then the order" with 
     ,2,A,0,0,,
     ,1A,a,0,0,,
     """
-  warnings = slips([
+  warnings = slip_warnings([
     "column 1 is ignored: Note",
     "column 7 is ignored: count",
     "sets look alike: 1a, 1A",
