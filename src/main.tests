@@ -1,36 +1,34 @@
 // These tests run the real main and the real C code on a simulated machine.
-import random
 import server/scenarios { CommandResult, run_command }
-import ./helpers { drawn_rows }
 import ./legacy { Wording }
 
 // Runs a test's commands on a machine that has this drill in the file d.csv.
-fn with_file(text: Str, scene: fn()) {
+pub fn with_file(text: Str, scene: fn()) {
   scenarios.run(main, autostart: false, files: [("d.csv", text)], scene)
 }
 
-fn with_drill(rows: Str, scene: fn()) { with_file("set,performer,x,y\n{rows}", scene) }
+pub fn with_drill(rows: Str, scene: fn()) { with_file("set,performer,x,y\n{rows}", scene) }
 
-fn with_counts(rows: Str, scene: fn()) { with_file("set,performer,x,y,counts\n{rows}", scene) }
+pub fn with_counts(rows: Str, scene: fn()) { with_file("set,performer,x,y,counts\n{rows}", scene) }
 
 // The printed drill is in p.csv, and the revised one in d.csv.
-fn with_revision(printed: Str, revised: Str, scene: fn()) {
+pub fn with_revision(printed: Str, revised: Str, scene: fn()) {
   with_file(revised, () => {
     scenarios.write_file("p.csv", printed)
     scene()
   })
 }
 
-fn refusal(message: Str) -> CommandResult {
+pub fn refusal(message: Str) -> CommandResult {
   CommandResult { exit_code: 2, stderr: "coords: {message}\n" }
 }
 
 // The warnings of these slips in d.csv.
-fn slip_warnings(messages: [Text]) -> Text {
+pub fn slip_warnings(messages: [Text]) -> Text {
   messages.map(message => "coords: d.csv: {message}\n").join("")
 }
 
-const pair_rows = "1,T1,-2.1,30\n1,T2,2.1,30\n2,T2,16,0\n"
+pub const pair_rows = "1,T1,-2.1,30\n1,T2,2.1,30\n2,T2,16,0\n"
 
 test "each performer gets a sheet" with scenarios {
   sheets = """
@@ -49,187 +47,6 @@ test "each performer gets a sheet" with scenarios {
   })
 }
 
-test "performers, and sets whose order they disagree on, go as the file first names them"
-    with scenarios {
-  sheets = """
-    Performer Z
-    Set  Side to side       Front to back
-    10   Side 2: on the 45  on the front sideline
-    2    Side 1: on the 40  on the front sideline
-
-    Performer A
-    Set  Side to side       Front to back
-    10   Side 2: on the 35  on the front sideline
-    2    Side 1: on the 30  on the front sideline
-
-    """
-  with_drill("10,Z,8,0\n2,A,-32,0\n2,Z,-16,0\n10,A,24,0", () => {
-    expect run_command("sheets d.csv") == CommandResult {
-      stdout: sheets,
-      stderr: slip_warnings(["sets go as first named, though A has 2 before 10"]),
-    }
-
-    expect run_command("sheets d.csv --performer A --performer Z --performer A").stdout == sheets
-  })
-}
-
-test "a sheet keeps its order when an earlier performer sits out a set" with scenarios {
-  sheets = """
-    Performer A
-    Set  Side to side  Front to back
-    1    on the 50     10 steps behind the front sideline
-    3    on the 50     12 steps behind the front sideline
-
-    Performer B
-    Set  Side to side       Front to back
-    1    Side 2: on the 45  10 steps behind the front sideline
-    2    Side 2: on the 40  10 steps behind the front sideline
-    3    Side 2: on the 35  10 steps behind the front sideline
-
-    """
-  with_drill("1,A,0,10\n3,A,0,12\n1,B,8,10\n2,B,16,10\n3,B,24,10", () => {
-    expect run_command("sheets d.csv") == CommandResult { stdout: sheets }
-  })
-}
-
-test "a hold is kept in a set that the file names late" with scenarios {
-  drill = """
-    set,performer,x,y,rank
-    1,A,-20,4,
-    3,A,-20,6,
-    1,B,1.4,10,r
-    2,B,1.4,10,
-    3,B,16,10,
-    1,C,3.8,10,r
-    1,D,6.2,10,r
-    """
-  sheet = """
-    Performer B
-    Set  Side to side                    Front to back
-    1    Side 2: 2 steps outside the 50  10 steps behind the front sideline
-    2    Side 2: 2 steps outside the 50  10 steps behind the front sideline
-    3    Side 2: on the 40               10 steps behind the front sideline
-
-    """
-  with_file(drill, () => {
-    expect run_command("sheets d.csv --fraction 1 --performer B") == CommandResult { stdout: sheet }
-  })
-}
-
-test "of the sets that could come next, it's the one that the file names first" with scenarios {
-  drill = """
-    intro,A,-20,4
-    hit,A,-20,6
-    intro,B,1,10
-    turn,B,2,10
-    hit,B,3,10
-    intro,C,-30,4
-    box,C,-30,6
-    hit,C,-30,8
-    intro,D,1,20
-    box,D,2,20
-    hit,D,3,20
-    """
-  comparison = """
-    Set    Performer  Old sheet                       Off by  New sheet                       Off by
-    intro  B          Side 1: 1 step outside the 50    2.000  Side 2: 1 step outside the 50    0.000
-    intro  D          Side 1: 1 step outside the 50    2.000  Side 2: 1 step outside the 50    0.000
-    turn   B          Side 1: 2 steps outside the 50   4.000  Side 2: 2 steps outside the 50   0.000
-    box    D          Side 1: 2 steps outside the 50   4.000  Side 2: 2 steps outside the 50   0.000
-    hit    B          Side 1: 3 steps outside the 50   6.000  Side 2: 3 steps outside the 50   0.000
-    hit    D          Side 1: 3 steps outside the 50   6.000  Side 2: 3 steps outside the 50   0.000
-
-    Directions: 11. Moved: 6. Only reworded: 0.
-
-    """
-  with_drill(drill, () => {
-    expect run_command("compare d.csv") == CommandResult { stdout: comparison }
-  })
-}
-
-test "a forgotten row at the end leaves the sets as first named, with a warning" with scenarios {
-  sheet = """
-    Performer B
-    Set  Side to side       Front to back
-    1    Side 2: on the 45  10 steps behind the front sideline
-    2    Side 2: on the 45  12 steps behind the front sideline
-    3    Side 2: on the 45  14 steps behind the front sideline
-
-    """
-  with_drill("1,A,0,10\n2,A,0,12\n3,A,0,14\n2,B,8,12\n3,B,8,14\n1,B,8,10", () => {
-    expect run_command("sheets d.csv --performer B") == CommandResult {
-      stdout: sheet,
-      stderr: slip_warnings(["sets go as first named, though B has 3 before 1"]),
-    }
-  })
-}
-
-test "a forgotten row that puts someone else's sheet out of order gets a warning" with scenarios {
-  sheet = """
-    Performer C
-    Set  Counts  Side to side       Front to back                       Step size
-    1    -       on the 50          12 steps behind the front sideline  -
-    3    8       Side 2: on the 40  12 steps behind the front sideline  4 to 5
-    2    8       Side 2: on the 45  12 steps behind the front sideline  8 to 5
-
-    """
-  with_counts("1,A,0,8,\n3,A,16,8,8\n1,C,0,12,\n2,C,8,12,8\n3,C,16,12,\n2,A,8,8,\n", () => {
-    expect run_command("sheets d.csv --performer C") == CommandResult {
-      stdout: sheet,
-      stderr: "coords: d.csv: sets go as first named, though C has 2 before 3\n",
-    }
-  })
-}
-
-// Each performer's sets, as their printed sheet lists them.
-fn sets_on_sheets(output: Str) -> Map<Text, List<Text>> {
-  var listed = Map<Text, List<Text>>()
-  for sheet in output.split_text("\n\n") {
-    lines = sheet.lines()
-    listed[lines[0].trim_prefix("Performer ")] = lines[2..].map(line => "{line.cut(' ').0}")
-  }
-
-  listed
-}
-
-test "the director is warned exactly when a sheet doesn't list its sets as the file does"
-    with scenarios {
-  var rng = random.new(2), warned = 0
-  with_file(
-    "",
-    () => for _ in 0..200 {
-      rows = drawn_rows(edit rng)
-      if rows.is_empty() { continue }
-
-      var drill = "set,performer,x,y\n"
-      for at, (set, performer) in rows { drill.add("{set},{performer},{at},0\n") }
-      scenarios.write_file("d.csv", drill)
-      outcome = run_command("sheets d.csv")
-      listed = sets_on_sheets(outcome.stdout)
-
-      var against_sheets = List<Text>()
-      for at, (set, performer) in rows {
-        (previous, _) = rows[..at].last_where(row => row.1 == performer) else continue
-        if listed[performer].first_where(name => name == set or name == previous) == set {
-          against_sheets.push(
-            "sets go as first named, though {performer} has {previous} before {set}"
-          )
-        }
-      }
-
-      is_as_filed = listed.all(
-        (performer, sets) => sets == rows.filter(row => row.1 == performer).map(row => row.0)
-      )
-      expect outcome.stderr.is_empty() == is_as_filed
-      expect outcome.stderr == slip_warnings(against_sheets.first_items(1))
-        and outcome.exit_code == 0
-      if not is_as_filed { warned += 1 }
-    },
-  )
-
-  expect warned >= 20
-}
-
 test "the field, the fraction and the performers can be chosen" with scenarios {
   sheet = """
     Performer T1
@@ -240,18 +57,6 @@ test "the field, the fraction and the performers can be chosen" with scenarios {
   with_drill(pair_rows, () => {
     expect run_command("sheets d.csv --field college --fraction 1/10 --performer T1")
       == CommandResult { stdout: sheet }
-  })
-}
-
-test "bad input prints no sheets" with scenarios {
-  with_drill(pair_rows, () => {
-    expect run_command("sheets x") == refusal("x: no such file or folder")
-    expect run_command("sheets d.csv --performer T3") == refusal("the drill has no performer T3")
-    expect run_command("sheets d.csv --fraction 1/3").exit_code == 2
-  })
-
-  with_drill("", () => {
-    expect run_command("sheets d.csv") == refusal("d.csv: the drill has no positions")
   })
 }
 
@@ -286,27 +91,6 @@ test "every crowd in every set gets a warning" with scenarios {
   with_drill("1,A,0,0\n1,B,8,0\n1,C,0,0\n1,D,8,0\n2,A,4,0\n2,B,4,0\n2,C,4,0\n3,A,0,0", () => {
     outcome = run_command("sheets d.csv")
     expect outcome.exit_code == 1 and outcome.stderr == warnings
-  })
-}
-
-test "a stray no-break space in a set's name doesn't hide a shared spot" with scenarios {
-  with_drill("1,A,8,0\n1\u{a0},B,8,0", () => {
-    outcome = run_command("sheets d.csv")
-    expect outcome.exit_code == 1 and outcome.stderr == "coords: on one spot in set 1: A, B\n"
-  })
-}
-
-test "a performer gets one whole sheet, however their accent was typed" with scenarios {
-  sheet = """
-    Performer Jos\u{e9}
-    Set  Side to side       Front to back
-    1    Side 2: on the 45  on the front sideline
-    2    Side 2: on the 40  on the front sideline
-
-    """
-  options = each("", "--performer Jos\u{e9}", "--performer Jose\u{301}")
-  with_drill("1,Jos\u{e9},8,0\n2,Jose\u{301},16,0", () => {
-    expect run_command("sheets d.csv {options}") == CommandResult { stdout: sheet }
   })
 }
 
@@ -600,26 +384,6 @@ test "every command reports marchers on one spot" with scenarios {
   with_drill("1,A,-0.1,0\n1,B,0.1,0", () => {
     outcome = run_command("{command} d.csv")
     expect outcome.exit_code == 1 and outcome.stderr == "coords: on one spot in set 1: A, B\n"
-  })
-}
-
-test "a damaged drill is converted or refused, without a crash" (position: u16, new_byte: u8?)
-    with scenarios {
-  var drill =
-    copy "set,performer,x,y,rank\n1,A,1.4,9,r;s\n1,B,3.5,9,r\n1,C,5.6,9,r\n2,A,1.4,9,".bytes
-  index = Int(position) % drill.size
-  if new_byte is some(byte) { drill[index] = byte } else { drill.truncate(index) }
-  with_file("", () => {
-    scenarios.write_file("d.csv", drill)
-    outcome = run_command("distortion d.csv")
-    expect if outcome.stdout.is_empty() { outcome.exit_code == 2 } else { outcome.exit_code <= 1 }
-  })
-}
-
-test "every command refuses a set that lacks its counts" with scenarios {
-  command = each("sheets", "compare", "distortion", "reprints", "strides")
-  with_counts("opener,A,0,0,0\nballad,A,8,0,\ncloser,A,16,0,8\n", () => {
-    expect run_command("{command} d.csv") == refusal("d.csv: set ballad needs counts of at least 1")
   })
 }
 
@@ -1215,198 +979,5 @@ test "a revision's --performer and --halfway go by the revised drill alone" with
       == refusal("the drill has no performer Z")
     expect run_command("sheets p.csv --since d.csv --halfway")
       == refusal("--halfway needs a drill with counts")
-  })
-}
-
-// Only a slip makes the first differ from the second: A's row for set 2 was added at the end.
-const late_row_drill =
-  "set,performer,x,y,counts\n1,B,0,0,\n2,B,8,0,8\n3,B,16,0,8\n1,A,0,4,\n3,A,16,0,\n2,A,8,4,"
-
-const in_order_drill =
-  "set,performer,x,y,counts\n1,B,0,0,\n2,B,8,0,8\n3,B,16,0,8\n1,A,0,4,\n2,A,8,4,\n3,A,16,0,"
-
-test "every command warns of a slip first, and changes nothing else" with scenarios {
-  command = each(
-    "sheets",
-    "sheets --halfway",
-    "sheets --performer Z",
-    "sheets --since missing.csv",
-    "sheets --since d.csv",
-    "compare",
-    "distortion",
-    "reprints",
-    "reprints --since p.csv",
-    "strides",
-  )
-
-  with_revision(in_order_drill, in_order_drill, () => {
-    usual = run_command("{command} d.csv")
-    scenarios.write_file("d.csv", late_row_drill)
-    warnings = slip_warnings(["sets go as first named, though A has 3 before 2"])
-    expect run_command("{command} d.csv")
-      == CommandResult { ..usual, stderr: warnings + usual.stderr }
-  })
-}
-
-test "the printed drill's slips get no warning" with scenarios {
-  command = each("sheets", "reprints")
-  with_revision(late_row_drill, in_order_drill, () => {
-    expect run_command("{command} d.csv --since p.csv").stderr
-      == "coords: on one spot in set 3: B, A\n"
-  })
-}
-
-test "a heading is read as it looks" with scenarios {
-  sheets = """
-    Performer A
-    Set  Side to side                    Front to back
-    1    Side 2: 2 steps outside the 50  8 steps behind the front sideline
-
-    Performer B
-    Set  Side to side                    Front to back
-    1    Side 2: 4 steps outside the 50  8 steps behind the front sideline
-
-    Performer C
-    Set  Side to side                   Front to back
-    1    Side 2: 2 steps inside the 45  8 steps behind the front sideline
-
-    """
-  header = "set,performer,{each("x", "\u{200b}x")},y,Rank\u{a0}"
-  with_file("{header}\n1,A,1.4,8,r\n1,B,3.8,8,r\n1,C,6.2,8,r\n", () => {
-    expect run_command("sheets d.csv --fraction 1") == CommandResult { stdout: sheets }
-  })
-}
-
-test "a column that's ignored gets a warning, unless its heading is blank" with scenarios {
-  sheet = """
-    Performer A
-    Set  Side to side       Front to back
-    1    on the 50          8 steps behind the front sideline
-    2    Side 2: on the 45  8 steps behind the front sideline
-
-    """
-  with_file("set,performer,x,y,,Count\n1,A,0,8,,\n2,A,8,8,,8\n", () => {
-    expect run_command("sheets d.csv")
-      == CommandResult { stdout: sheet, stderr: slip_warnings(["column 6 is ignored: Count"]) }
-  })
-}
-
-test "performers whose names look alike stay separate, and get a warning" with scenarios {
-  list = """
-    Set  Performer  Counts  Step size
-    2    T10        8       4 to 5
-
-    Too long: 1 of 1 moves.
-
-    """
-  rows = "1,T1,0,8,\n1,T10,0,12,\n2,t1,16,8,8\n2,T10,16,12,\n3,T01,0,8,8\n3,T10,16,12,\n"
-  with_counts(rows, () => {
-    expect run_command("strides d.csv") == CommandResult {
-      stdout: list,
-      stderr: slip_warnings(["performers look alike: T1, t1, T01"]),
-    }
-  })
-}
-
-test "sets whose names look alike get a warning, since they can hide a shared spot" with scenarios {
-  with_drill("2,A,0,8\n02,B,0,8", () => {
-    outcome = run_command("sheets d.csv")
-    expect outcome.exit_code == 0 and outcome.stderr == slip_warnings(["sets look alike: 2, 02"])
-  })
-}
-
-test "ranks whose names look alike in one set get a warning" with scenarios {
-  sheet = """
-    Performer B
-    Set  Side to side       Front to back
-    2    Side 1: on the 35  8 steps behind the front sideline
-
-    """
-  warnings = """
-    coords: d.csv: ranks look alike in set 2: Row 1, row 1
-    coords: on one spot in set 2: A, B
-
-    """
-  with_file("set,performer,x,y,rank\n1,A,-16,8,row 1\n2,A,-24,8,Row 1\n2,B,-24,8,row 1\n", () => {
-    expect run_command("sheets d.csv --performer B")
-      == CommandResult { exit_code: 1, stdout: sheet, stderr: warnings }
-  })
-}
-
-test "slips go by columns, sets, performers and ranks, and then the order" with scenarios {
-  drill = """
-    Note,set,performer,x,y,rank,count
-    ,1a,A,0,0,r,
-    ,2,B,4,0,r;R,
-    ,1a,B,4,0,R,
-    ,2,A,0,0,,
-    ,1A,a,0,0,,
-    """
-  warnings = slip_warnings([
-    "column 1 is ignored: Note",
-    "column 7 is ignored: count",
-    "sets look alike: 1a, 1A",
-    "performers look alike: A, a",
-    "ranks look alike in set 1a: r, R",
-    "ranks look alike in set 2: r, R",
-    "sets go as first named, though B has 2 before 1a",
-  ])
-
-  with_file(drill, () => {
-    expect run_command("strides d.csv") == CommandResult {
-      exit_code: 2,
-      stderr: "{warnings}coords: strides needs a drill with counts\n",
-    }
-  })
-}
-
-test "text-direction marks in a name are neither refused nor printed" with scenarios {
-  sheets = """
-    Performer Ann
-    Set  Side to side                    Front to back
-    1    on the 50                       8 steps behind the front sideline
-    2    Side 2: 4 steps outside the 50  8 steps behind the front sideline
-
-    Performer Bo
-    Set  Side to side                    Front to back
-    2    Side 1: 4 steps outside the 50  8 steps behind the front sideline
-
-    """
-  drill = """
-    set,performer,x,y,rank
-    1,\u{202a}Ann\u{202c},0,8,r\u{61c}
-    2\u{200f},Ann\u{200e},4,8,
-    2,\u{2066}Bo\u{2069},-4,8,r
-    """
-  with_file(drill, () => {
-    expect run_command("sheets d.csv") == CommandResult { stdout: sheets }
-  })
-}
-
-test "cells that look empty are empty, and a row of them is skipped" with scenarios {
-  sheet = """
-    Performer A
-    Set  Counts  Side to side       Front to back                      Step size
-    1    -       Side 1: on the 45  8 steps behind the front sideline  -
-    2    8       on the 50          8 steps behind the front sideline  8 to 5
-
-    """
-  drill = """
-    set,performer,x,y,rank,counts
-    1,A,\u{200e}-8,8\u{a0},\u{a0},\u{200b}
-    ,,,,,
-    2,A,0,8,\u{200b},\u{a0}8
-    \u{a0},,, ,,
-
-    """
-  with_file(drill, () => {
-    expect run_command("sheets d.csv") == CommandResult { stdout: sheet }
-  })
-}
-
-test "a row with anything in it still needs its performer" with scenarios {
-  with_drill("1,A,0,8\n,,,\n2,\u{200e}\u{a0},4,8\n", () => {
-    expect run_command("compare d.csv")
-      == refusal("d.csv: performer: must be one line of text, and not blank, on line 4")
   })
 }
