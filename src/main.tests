@@ -201,7 +201,7 @@ test "distortion is measured on both editions" with scenarios {
 // The new sheets even the first rank by counting C from the sideline, an inch from C's old spot. C
 // then holds, which leaves the second rank uneven, though the old sheets have it even. Set 2 also
 // has two shared spots.
-const inch_off_drill = """
+pub const inch_off_drill = """
   set,performer,x,y,rank
   1,A,-16.1,12,first
   1,B,-16.1,14,first
@@ -384,313 +384,6 @@ test "every command reports marchers on one spot" with scenarios {
   with_drill("1,A,-0.1,0\n1,B,0.1,0", () => {
     outcome = run_command("{command} d.csv")
     expect outcome.exit_code == 1 and outcome.stderr == "coords: on one spot in set 1: A, B\n"
-  })
-}
-
-test "counts don't change what's compared, measured or reprinted" with scenarios {
-  command = each("compare", "distortion", "reprints")
-  rows = inch_off_drill.lines()[1..].map(row => "{row},8\n")
-  with_file(inch_off_drill, () => {
-    scenarios.write_file("counted.csv", "set,performer,x,y,rank,counts\n{rows.join("")}")
-    expect run_command("{command} counted.csv") == run_command("{command} d.csv")
-  })
-}
-
-test "with counts, each line shows the move that arrives there" with scenarios {
-  rows = "1,A,-16,8,0\n2,A,0,8,16\n2,B,24,4,\n3,A,0,8,\n3,B,30,12,8\n4,A,8,16,16\n4,B,30,-4,16"
-  sheets = """
-    Performer A
-    Set  Counts  Side to side       Front to back                          Step size
-    1    -       Side 1: on the 40  8 steps behind the front sideline      -
-    2    16      on the 50          8 steps behind the front sideline      8 to 5
-    3    8       on the 50          8 steps behind the front sideline      Hold
-    4    16      Side 2: on the 45  12.5 steps in front of the front hash  11.4 to 5
-
-    Performer B
-    Set  Counts  Side to side                   Front to back                           Step size
-    2    -       Side 2: on the 35              4 steps behind the front sideline       -
-    3    8       Side 2: 2 steps inside the 30  12 steps behind the front sideline      6.4 to 5
-    4    16      Side 2: 2 steps inside the 30  4 steps in front of the front sideline  8 to 5
-
-    """
-  with_counts(rows, () => {
-    expect run_command("sheets d.csv") == CommandResult { stdout: sheets }
-  })
-}
-
-test "a move runs between the printed spots, and other words for one spot are a hold"
-    with scenarios {
-  sheet = """
-    Performer A
-    Set  Counts  Side to side                    Front to back                      Step size
-    1    -       Side 2: on the 45               4 steps behind the front sideline  -
-    2    4       Side 2: 4 steps outside the 45  4 steps behind the front sideline  8 to 5
-    3    8       Side 2: 4 steps inside the 40   4 steps behind the front sideline  Hold
-    4    25      Side 1: 4 steps outside the 40  4 steps behind the front sideline  6.3 to 5
-
-    """
-  with_counts("1,A,8.4,4,32\n2,A,11.6,4,4\n3,A,12.4,4.3,8\n4,A,-20,4,25", () => {
-    expect run_command("sheets d.csv --fraction 1") == CommandResult { stdout: sheet }
-  })
-}
-
-test "a move's counts include those of the sets that are sat out" with scenarios {
-  sheets = """
-    Performer A
-    Set  Counts  Side to side       Front to back          Step size
-    1    -       on the 50          on the front sideline  -
-    4    20002   Side 2: on the 40  on the front sideline  10001 to 5
-
-    Performer C
-    Set  Counts  Side to side       Front to back          Step size
-    3    -       Side 2: on the 45  on the front sideline  -
-
-    """
-  with_counts(
-    "1,A,0,0,32\n4,A,16,0,4\n1,B,0,8,\n2,B,0,8,9999\n3,B,0,8,9999\n4,B,0,8,\n3,C,8,0,",
-    () => {
-      expect run_command("sheets d.csv --performer A --performer C")
-        == CommandResult { stdout: sheets }
-    },
-  )
-}
-
-test "a marcher who holds where a rank put them is told to hold" with scenarios {
-  drill = "set,performer,x,y,rank,counts\n1,A,1.4,0,r,\n1,B,3.8,0,r,\n1,C,6.2,0,r,\n2,A,1.4,0,,8"
-  with_file(drill, () => {
-    expect run_command("sheets d.csv --fraction 1 --performer A").stdout.lines()[3]
-      == "2    8       Side 2: 2 steps outside the 50  on the front sideline  Hold"
-  })
-}
-
-test "spots that are an inch apart aren't a hold" with scenarios {
-  with_counts("1,A,0,14.2,\n2,A,0,14.3,8", () => {
-    expect run_command("sheets d.csv").stdout.ends_with("  1152 to 5\n")
-  })
-}
-
-test "a column of counts that's blank leaves the sheets as they are" with scenarios {
-  with_drill("1,A,0,0\n2,A,8,0", () => {
-    scenarios.write_file("blank.csv", "set,performer,x,y,counts\n1,A,0,0,\n2,A,8,0,")
-    expect run_command("sheets blank.csv") == run_command("sheets d.csv")
-  })
-}
-
-test "long strides are listed by set and then by performer, and holds aren't counted"
-    with scenarios {
-  rows = """
-    1,A,0,0,
-    1,B,0,4,
-    1,C,0,8,
-    1,D,0,12,
-    2,D,16.25,12,10
-    2,C,16,8,
-    2,B,20,4,
-    2,A,0,0,
-    3,A,-25.75,0,16
-    3,B,20,4,
-    3,C,-16,8,
-    3,D,8.25,12,
-    """
-  list = """
-    Set  Performer  Counts  Step size
-    2    B          10      4 to 5
-    2    D          10      4.9 to 5
-    3    C          16      4 to 5
-
-    Too long: 3 of 6 moves.
-
-    """
-  with_counts(rows, () => {
-    expect run_command("strides d.csv") == CommandResult { stdout: list }
-  })
-}
-
-test "with no stride too long, only the total is printed" with scenarios {
-  with_counts("1,A,0,0,\n1,B,8,0,\n2,A,-14,0,7\n2,B,24,0,7", () => {
-    expect run_command("strides d.csv --limit 3.5 --field pro")
-      == CommandResult { stdout: "Too long: 0 of 2 moves.\n" }
-  })
-
-  with_counts("1,A,0,0,0", () => {
-    expect run_command("strides d.csv") == CommandResult { stdout: "Too long: 0 of 0 moves.\n" }
-  })
-}
-
-test "a stride is judged by its printed size, at the chosen fraction" with scenarios {
-  // It's 4.96 to 5 at a tenth of a step, and 4.92 to 5 at a quarter.
-  (options, count) = each(("--fraction 0.1", 0), ("--fraction 0.1 --limit 5.1", 1), ("", 1))
-  with_counts("1,A,0,0,\n2,A,16.14,0,10", () => {
-    expect run_command("strides d.csv {options}").stdout
-      .ends_with("Too long: {count} of 1 moves.\n")
-  })
-}
-
-test "a stride across a set that's sat out is listed where it ends, and crowds are reported"
-    with scenarios {
-  list = """
-    Set    Performer  Counts  Step size
-    turn   B          4       2 to 5
-    close  A          8       2 to 5
-
-    Too long: 2 of 3 moves.
-
-    """
-  with_counts("open,A,0,0,\nclose,A,32,0,4\nopen,B,12,0,\nturn,B,28,0,4\nclose,B,32,0,", () => {
-    expect run_command("strides d.csv") == CommandResult {
-      exit_code: 1,
-      stdout: list,
-      stderr: "coords: on one spot in set close: A, B\n",
-    }
-  })
-}
-
-test "a limit is a number above 0 with at most one decimal place" with scenarios {
-  with_counts("1,A,0,0,\n2,A,8,0,8", () => {
-    outcome = run_command("strides d.csv --limit {each("0", "-1", "4.25", "five")}")
-    expect outcome.exit_code == 2 and outcome.stdout == "" and outcome.stderr.contains("--limit")
-    expect run_command("strides d.csv --limit 0.1").exit_code == 0
-  })
-}
-
-test "strides and --halfway refuse a drill without counts" with scenarios {
-  with_drill(pair_rows, () => {
-    expect run_command("strides d.csv") == refusal("strides needs a drill with counts")
-    expect run_command("sheets d.csv --halfway") == refusal("--halfway needs a drill with counts")
-  })
-}
-
-test "a move has a halfway line, unless it crosses a set that's sat out" with scenarios {
-  sheets = """
-    Performer A
-    Set  Counts  Side to side       Front to back                      Step size
-    1    -       Side 2: on the 45  on the front hash                  -
-    3    20      Side 2: on the 45  8 steps behind the front sideline  6.7 to 5
-
-    Performer B
-    Set   Counts  Side to side       Front to back                         Step size
-    1     -       Side 1: on the 45  on the front hash                     -
-    half  at 6    Side 1: on the 45  6 steps behind the front hash         -
-    2     12      Side 1: on the 45  9.25 steps in front of the back hash  7.9 to 5
-    half  at 4    Side 1: on the 45  3.25 steps in front of the back hash  -
-    3     8       Side 1: on the 45  2.75 steps behind the back hash       5.3 to 5
-
-    """
-  with_counts("1,A,8,32,\n3,A,8,8,8\n1,B,-8,32,\n2,B,-8,44,12\n3,B,-8,56,", () => {
-    expect run_command("sheets d.csv --field college --halfway") == CommandResult { stdout: sheets }
-  })
-}
-
-test "mirrored partners get mirrored halfway lines, and a hold gets none" with scenarios {
-  rows = "1,L,-10,10,\n1,R,10,10,\n2,L,-14.25,20,7\n2,R,14.25,20,\n3,L,-14.25,20,4\n3,R,14.25,20,"
-  sheets = """
-    Performer L
-    Set   Counts  Side to side                      Front to back                          Step size
-    1     -       Side 1: 2 steps outside the 45    10 steps behind the front sideline     -
-    half  at 3.5  Side 1: 3.75 steps inside the 40  13.5 steps in front of the front hash  -
-    2     7       Side 1: 1.75 steps inside the 40  8.5 steps in front of the front hash   5.2 to 5
-    3     4       Side 1: 1.75 steps inside the 40  8.5 steps in front of the front hash   Hold
-
-    Performer R
-    Set   Counts  Side to side                      Front to back                          Step size
-    1     -       Side 2: 2 steps outside the 45    10 steps behind the front sideline     -
-    half  at 3.5  Side 2: 3.75 steps inside the 40  13.5 steps in front of the front hash  -
-    2     7       Side 2: 1.75 steps inside the 40  8.5 steps in front of the front hash   5.2 to 5
-    3     4       Side 2: 1.75 steps inside the 40  8.5 steps in front of the front hash   Hold
-
-    """
-  with_counts(rows, () => {
-    expect run_command("sheets d.csv --halfway") == CommandResult { stdout: sheets }
-  })
-}
-
-test "a halfway line is between the printed spots, and ranks aren't evened there" with scenarios {
-  // The rank is printed at 2, 4 and 6, and then at 9, 12 and 15. Halfway, it's at 6, 8 and 11.
-  drill = """
-    set,performer,x,y,rank,counts
-    1,A,1.4,0,r,
-    1,B,3.8,0,r,
-    1,C,6.2,0,r,
-    2,A,9,0,r,9
-    2,B,12,0,r,
-    2,C,15,0,r,
-    """
-  halfway = """
-    half  at 4.5  Side 2: 2 steps inside the 45   on the front sideline  -
-    half  at 4.5  Side 2: on the 45               on the front sideline  -
-    half  at 4.5  Side 2: 3 steps outside the 45  on the front sideline  -
-    """
-  with_file(drill, () => {
-    lines = run_command("sheets d.csv --fraction 1 --halfway").stdout.lines()
-    expect lines.filter(line => line.starts_with("half")) == halfway.lines()
-  })
-}
-
-test "marchers who meet halfway are reported, whoever's sheet is printed" with scenarios {
-  sheet = """
-    Performer C
-    Set   Counts  Side to side                    Front to back                      Step size
-    1     -       Side 1: 4 steps outside the 50  2 steps behind the front sideline  -
-    half  at 4    on the 50                       2 steps behind the front sideline  -
-    2     8       Side 2: 4 steps outside the 50  2 steps behind the front sideline  8 to 5
-
-    """
-  with_counts("1,A,4,8,\n1,B,8,8,\n1,C,-4,2,\n2,A,12,8,8\n2,B,8,8,\n2,C,4,2,", () => {
-    expect run_command("sheets d.csv --halfway --performer C") == CommandResult {
-      stdout: sheet,
-      exit_code: 1,
-      stderr: "coords: on one spot halfway to set 2: A, B\n",
-    }
-  })
-}
-
-test "halfway warnings come before their set's own, and only with --halfway" with scenarios {
-  // A and B hold on one spot, and C and D pass through each other. E sits out set 2.
-  rows = """
-    1,A,0,0,
-    1,B,0,0,
-    1,C,8,0,
-    1,D,16,0,
-    1,E,12,4,
-    2,D,8,0,8
-    2,C,16,0,
-    2,B,0,0,
-    2,A,0,0,
-    3,C,8,0,8
-    3,D,16,0,
-    3,E,12,-4,
-    """
-  warnings = """
-    coords: on one spot in set 1: A, B
-    coords: on one spot halfway to set 2: D, C
-    coords: on one spot halfway to set 2: B, A
-    coords: on one spot in set 2: B, A
-    coords: on one spot halfway to set 3: C, D
-
-    """
-  with_counts(rows, () => {
-    outcome = run_command("sheets d.csv --halfway {each("", "--reprints")}")
-    expect outcome.exit_code == 1 and outcome.stderr == warnings
-    expect run_command("{each("sheets", "strides")} d.csv").stderr.lines()
-      == warnings.lines().filter(line => not line.contains("halfway"))
-  })
-}
-
-test "halfway, a holder is at their printed spot, even where a rank put them" with scenarios {
-  // A is sent to 16 steps behind the sideline, though the nearest mark is at 16.44. B passes
-  // through 15.44, which is only on one spot with the first, or 17.44, which is with neither.
-  (end, warnings) = each(("17.4", "coords: on one spot halfway to set 2: A, B\n"), ("21.4", ""))
-  drill = """
-    set,performer,x,y,rank,counts
-    1,C,0,4,r,
-    1,D,0,10,r,
-    1,A,0,16,r,
-    1,B,-4,13,,
-    2,A,0,16,,8
-    2,B,4,{end},,
-    """
-  with_file(drill, () => {
-    expect run_command("sheets d.csv --fraction 1 --halfway").stderr == warnings
   })
 }
 
