@@ -67,3 +67,26 @@ test "a pair is split if its distances differ, even where its spots are mirrored
       == "Mirrored pairs split              1 of 1  0 of 1"
   })
 }
+
+test "both editions' shared spots are counted, and only the new one's get a warning"
+    with scenarios {
+  measured = """
+    Rounded to 1/2 step                  Old     New
+    Worst error, side to side          4.000   0.100
+    Worst error, front to back         0.000   0.000
+    Mean error, side to side           1.050   0.050
+    Mean error, front to back          0.000   0.000
+    Wrong directions                  1 of 4  0 of 4
+    Mirrored pairs split              1 of 1  0 of 1
+    Even ranks made uneven            0 of 0  0 of 0
+    Spots with more than one marcher       2       1
+
+    """
+  with_drill("1,A,-2,8\n1,B,2,8\n1,C,20.1,8\n1,D,19.9,8\n", () => {
+    expect run_command("distortion d.csv --fraction 1/2") == CommandResult {
+      exit_code: 1,
+      stdout: measured,
+      stderr: "coords: on one spot in set 1: C, D\n",
+    }
+  })
+}

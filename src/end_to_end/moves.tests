@@ -69,6 +69,28 @@ test "a marcher who holds where a rank put them is told to hold" with scenarios 
   })
 }
 
+test "a hold doesn't last across a set that's sat out" with scenarios {
+  drill = """
+    set,performer,x,y,rank,counts
+    1,A,1.4,8,r,
+    1,B,3.8,8,r,
+    1,C,6.2,8,r,
+    2,B,3.8,8,,8
+    3,A,1.4,8,,8
+    3,B,3.8,8,,
+    """
+  sheet = """
+    Performer A
+    Set  Counts  Side to side                    Front to back                      Step size
+    1    -       Side 2: 2 steps outside the 50  8 steps behind the front sideline  -
+    3    16      Side 2: 1 step outside the 50   8 steps behind the front sideline  128 to 5
+
+    """
+  with_file(drill, () => {
+    expect run_command("sheets d.csv --fraction 1 --performer A") == CommandResult { stdout: sheet }
+  })
+}
+
 test "spots that are an inch apart aren't a hold" with scenarios {
   with_counts("1,A,0,14.2,\n2,A,0,14.3,8", () => {
     expect run_command("sheets d.csv").stdout.ends_with("  1152 to 5\n")

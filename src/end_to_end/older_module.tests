@@ -47,6 +47,29 @@ test "reprinted sheets can be narrowed to some performers" with scenarios {
   })
 }
 
+test "a performer can be wrong in one set and adjusted in another" with scenarios {
+  list = """
+    Performer  Wrong in sets  Adjusted in sets
+    B          1              -
+    C          2              1
+
+    Reprints: 2 of 4.
+
+    """
+  sheet = """
+    Performer C
+    Set  Side to side                       Front to back
+    1    Side 1: 2.25 steps outside the 45  8 steps behind the front sideline
+    2    Side 2: 3 steps outside the 50     12 steps behind the front sideline
+
+    """
+  with_drill("1,A,-2,8\n1,B,2,8\n1,C,-10.125,8\n1,D,10.125,8\n2,B,20,8\n2,C,3,12\n", () => {
+    expect run_command("reprints d.csv") == CommandResult { stdout: list }
+    expect run_command("sheets d.csv --reprints --performer A --performer C")
+      == CommandResult { stdout: sheet }
+  })
+}
+
 test "a change of an inch from front to back is compared and reprinted" with scenarios {
   comparison = """
     Set  Performer  Old sheet                              Off by  New sheet                           Off by

@@ -1,6 +1,21 @@
 // How a drill's headings, cells and names are read, and what's refused.
 import server/scenarios { CommandResult, run_command }
-import ../main { pair_rows, refusal, with_counts, with_drill, with_file }
+import ../main { pair_rows, refusal, slip_warnings, with_counts, with_drill, with_file }
+
+test "a spreadsheet's byte order mark, line endings and quotes are read" with scenarios {
+  sheet = """
+    Performer Lee, Bo
+    Set  Side to side       Front to back
+    2    on the 50          8 steps behind the front sideline
+    02   Side 2: on the 45  8 steps behind the front sideline
+
+    """
+  drill = "\u{feff}Set,Performer,X,Y\r\n2, \"Lee, Bo\" ,0,8\r\n02,\"Lee,  Bo\",8,8\r\n"
+  with_file(drill, () => {
+    expect run_command("sheets d.csv")
+      == CommandResult { stdout: sheet, stderr: slip_warnings(["sets look alike: 2, 02"]) }
+  })
+}
 
 test "a heading is read as it looks" with scenarios {
   sheets = """
@@ -104,6 +119,13 @@ test "bad input prints no sheets" with scenarios {
 
   with_drill("", () => {
     expect run_command("sheets d.csv") == refusal("d.csv: the drill has no positions")
+  })
+}
+
+test "a performer can't be in a set twice, however their name is padded" with scenarios {
+  with_drill("1,A,0,8\n2,A,4,8\n1,A\u{a0},8,8\n", () => {
+    expect run_command("sheets d.csv")
+      == refusal("d.csv: A already has a position in set 1, on line 4")
   })
 }
 

@@ -40,6 +40,39 @@ test "a revision lists whoever was moved, and not whoever was only nudged" with 
   })
 }
 
+test "a revision lists whoever a broken rank now rounds another way, and their partner"
+    with scenarios {
+  printed = """
+    set,performer,x,y,rank
+    1,A,1.4,8,r
+    1,B,3.8,8,r
+    1,C,6.2,8,r
+    1,M,-1.4,8,
+    1,Z,20,8,
+    """
+  revised = """
+    set,performer,x,y,rank
+    1,A,1.4,8,r
+    1,B,3.8,8,r
+    1,C,9,8,r
+    1,M,-1.4,8,
+    1,Z,20,8,
+    """
+  output = """
+    Performer  Changed in sets  Dropped from sets
+    A          1                -
+    C          1                -
+    M          1                -
+
+    Reprints: 3 of 5.
+
+    """
+  with_revision(printed, revised, () => {
+    expect run_command("reprints d.csv --since p.csv --fraction 1")
+      == CommandResult { stdout: output }
+  })
+}
+
 test "a revision is compared on the chosen grid, and the printed drill's crowds aren't reported"
     with scenarios {
   printed = """
