@@ -5,7 +5,7 @@ import ./legacy { Level }
 import ./rank_model { Marks, Model, has_equal_gaps }
 
 // Where each set's marchers are sent from side to side, when rounding to whole steps.
-fn whole_steps(rows: Str) -> List<Text> {
+fn xs_by_set(rows: Str) -> List<Text> {
   pages = new_edition(grid_of(:college, 1), Drill.read("set,performer,x,y,rank\n{rows}"))
   pages.map(page => "{page.entries.map(entry => entry.spot.x / ticks_per_step)}")
 }
@@ -15,16 +15,16 @@ fn rank_in(set: Int) -> Text {
 }
 
 test "a marcher who holds after a rank breaks up stays put, and one who arrives there is rounded anew" {
-  expect whole_steps("{rank_in(1)}\n2,A,1.4,0,\n3,A,1.4,0,\n4,B,1.4,0,")
+  expect xs_by_set("{rank_in(1)}\n2,A,1.4,0,\n3,A,1.4,0,\n4,B,1.4,0,")
     == ["[2, 4, 6, 8]", "[2]", "[2]", "[1]"]
 }
 
 test "a rank forms around a marcher who holds" {
-  expect whole_steps("1,A,1.4,0,\n{rank_in(2)}") == ["[1]", "[1, 3, 5, 7]"]
+  expect xs_by_set("1,A,1.4,0,\n{rank_in(2)}") == ["[1]", "[1, 3, 5, 7]"]
 }
 
 test "a rank is given up before anyone who holds is moved" {
-  expect whole_steps("1,A,1.4,0,\n1,D,7.7,0,\n{rank_in(2)}") == ["[1, 8]", "[1, 4, 6, 8]"]
+  expect xs_by_set("1,A,1.4,0,\n1,D,7.7,0,\n{rank_in(2)}") == ["[1, 8]", "[1, 4, 6, 8]"]
 }
 
 // Three sets of ranks that run any way. They're packed into a few marks, at midfield or a yard line

@@ -28,39 +28,40 @@ fn spots(grid: Grid, set: Formation) -> List<Point> {
 }
 
 // Where each marcher is sent from side to side, when rounding to whole steps.
-fn whole_steps(ranks: [(Str, List<Steps>)]) -> List<Int> {
+fn xs_for_ranks(ranks: [(Str, List<Steps>)]) -> List<Int> {
   spots(grid_of(:college, 1), ranks_across(ranks)).map(spot => spot.x / field.ticks_per_step)
 }
 
 test "a rank that plain rounding would break stays even, with the least error" {
-  expect whole_steps([("", [1.3, 3.4, 5.5, 7.6])]) == [1, 3, 6, 8]
-  expect whole_steps([("a", [1.3, 3.4, 5.5, 7.6])]) == [1, 3, 5, 7]
-  expect whole_steps([("a", [1.4, 3.5, 5.6, 7.7])]) == [2, 4, 6, 8]
+  expect xs_for_ranks([("", [1.3, 3.4, 5.5, 7.6])]) == [1, 3, 6, 8]
+  expect xs_for_ranks([("a", [1.3, 3.4, 5.5, 7.6])]) == [1, 3, 5, 7]
+  expect xs_for_ranks([("a", [1.4, 3.5, 5.6, 7.7])]) == [2, 4, 6, 8]
 }
 
 test "a mirrored partner outside the rank moves with it" {
-  expect whole_steps([("a", [1.4, 3.5, 5.6, 7.7]), ("", [-1.4])]) == [2, 4, 6, 8, -2]
+  expect xs_for_ranks([("a", [1.4, 3.5, 5.6, 7.7]), ("", [-1.4])]) == [2, 4, 6, 8, -2]
 }
 
 test "a rank is left alone if it isn't even, or can't be" {
-  expect whole_steps([("arc", [1.3, 3.4, 5.6])]) == [1, 3, 6]
-  expect whole_steps([("a", [0, 2.5, 5, 7.5])]) == [0, 3, 5, 8]
+  expect xs_for_ranks([("arc", [1.3, 3.4, 5.6])]) == [1, 3, 6]
+  expect xs_for_ranks([("a", [0, 2.5, 5, 7.5])]) == [0, 3, 5, 8]
 }
 
 test "a rank across midfield isn't evened at the cost of its symmetry" {
   // -4, -1, 2, 5 would be even.
-  expect whole_steps([("a", [-4.2, -1.4, 1.4, 4.2])]) == [-4, -1, 1, 4]
-  expect whole_steps([("a", [-4.8, -2.4, 0, 2.4, 4.8])]) == [-4, -2, 0, 2, 4]
+  expect xs_for_ranks([("a", [-4.2, -1.4, 1.4, 4.2])]) == [-4, -1, 1, 4]
+  expect xs_for_ranks([("a", [-4.8, -2.4, 0, 2.4, 4.8])]) == [-4, -2, 0, 2, 4]
 }
 
 test "an earlier rank changes its layout to make room for a later one" {
-  expect whole_steps([("a", [0.1, 2.2, 4.3, 6.4]), ("b", [6.4, 8.2, 10])]) == [0, 2, 4, 6, 6, 8, 10]
-  expect whole_steps([("a", [0.1, 2.2, 4.3, 6.4]), ("b", [6.4, 7.7, 9, 10.3, 11.6])])
+  expect xs_for_ranks([("a", [0.1, 2.2, 4.3, 6.4]), ("b", [6.4, 8.2, 10])])
+    == [0, 2, 4, 6, 6, 8, 10]
+  expect xs_for_ranks([("a", [0.1, 2.2, 4.3, 6.4]), ("b", [6.4, 7.7, 9, 10.3, 11.6])])
     == [1, 3, 5, 7, 7, 8, 9, 10, 11]
 }
 
 test "a rank that plain rounding keeps isn't given up for a longer one" {
-  expect whole_steps([("long", [6.4, 7.7, 9, 10.3, 11.6]), ("short", [0, 3.2, 6.4])])
+  expect xs_for_ranks([("long", [6.4, 7.7, 9, 10.3, 11.6]), ("short", [0, 3.2, 6.4])])
     == [6, 8, 9, 10, 12, 0, 3, 6]
 }
 
@@ -69,49 +70,42 @@ test "of two ranks that can't both be even, the longer is kept, or else the firs
   up: List<Steps> = [6.4, 7.7, 9, 10.3, 11.6]
   down: List<Steps> = [6.4, 8.1, 9.8, 11.5, 13.2]
   longer: List<Steps> = [6.4, 8.2, 10, 11.8, 13.6, 15.4]
-  expect whole_steps([("a", up), ("b", longer)]) == [6, 8, 9, 10, 12, 6, 8, 10, 12, 14, 16]
-  expect whole_steps([("a", up), ("b", down)]) == [7, 8, 9, 10, 11, 7, 8, 10, 12, 13]
-  expect whole_steps([("b", down), ("a", up)]) == [6, 8, 10, 12, 14, 6, 8, 9, 10, 12]
+  expect xs_for_ranks([("a", up), ("b", longer)]) == [6, 8, 9, 10, 12, 6, 8, 10, 12, 14, 16]
+  expect xs_for_ranks([("a", up), ("b", down)]) == [7, 8, 9, 10, 11, 7, 8, 10, 12, 13]
+  expect xs_for_ranks([("b", down), ("a", up)]) == [6, 8, 10, 12, 14, 6, 8, 9, 10, 12]
+}
+
+// Each marcher's words from front to back, at a quarter step. The rows are as for `set_of`.
+fn deep_words(level: Level, rows: [Text]) -> List<Text> {
+  grid = grid_of(level, 0.25)
+  set = set_of(rows)
+  plan = Plan().next(grid, [], set)
+  set.marchers.map(marcher => plan.direction(grid, marcher.position).wording(grid.field).deep)
+}
+
+// The same, for one rank at these depths on a high-school field.
+fn depths(ys: [Steps]) -> List<Text> {
+  deep_words(:high_school, List.filled_by(ys.size, at => "{2 * at},{ys[at]},r"))
 }
 
 test "a file counts from one landmark where two would make it uneven" {
-  grid = grid_of(:high_school, 0.25)
-  set = set_of(["0,10,f", "0,12,f", "0,14,f", "0,16,f", "4,16,", "4,18,"])
-  plan = Plan().next(grid, [], set)
-  expect set.marchers.map(
-    marcher => plan.direction(grid, marcher.position).wording(grid.field).deep
-  )
-    == [
-      "10 steps behind the front sideline",
-      "12 steps behind the front sideline",
-      "14 steps behind the front sideline",
-      "16 steps behind the front sideline",
-      "16 steps behind the front sideline",
-      "10.5 steps in front of the front hash",
-    ]
+  expect deep_words(:high_school, ["0,10,f", "0,12,f", "0,14,f", "0,16,f", "4,16,", "4,18,"]) == [
+    "10 steps behind the front sideline",
+    "12 steps behind the front sideline",
+    "14 steps behind the front sideline",
+    "16 steps behind the front sideline",
+    "16 steps behind the front sideline",
+    "10.5 steps in front of the front hash",
+  ]
 }
 
 test "a marcher who stands exactly on a hash is told so, though it leaves their file uneven" {
   // A college field's front hash is at 32, and its back hash at 53.333.
-  grid = grid_of(:college, 0.25)
-  set = set_of(["0,32,f", "0,44,f", "0,56,f"])
-  plan = Plan().next(grid, [], set)
-  expect set.marchers.map(
-    marcher => plan.direction(grid, marcher.position).wording(grid.field).deep
-  )
-    == [
-      "on the front hash",
-      "9.25 steps in front of the back hash",
-      "2.75 steps behind the back hash",
-    ]
-}
-
-// The depths in the words that a rank's members get, on a high-school field at a quarter step.
-fn depths(ys: [Steps]) -> List<Text> {
-  grid = grid_of(:high_school, 0.25)
-  set = set_of(List.filled_by(ys.size, at => "{2 * at},{ys[at]},r"))
-  plan = Plan().next(grid, [], set)
-  set.marchers.map(marcher => plan.direction(grid, marcher.position).wording(grid.field).deep)
+  expect deep_words(:college, ["0,32,f", "0,44,f", "0,56,f"]) == [
+    "on the front hash",
+    "9.25 steps in front of the back hash",
+    "2.75 steps behind the back hash",
+  ]
 }
 
 test "a rank counts from the landmark that most of it is nearest, even if the other is more exact" {
