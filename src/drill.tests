@@ -1,6 +1,7 @@
 import random
 import unicode
 import ./helpers { drawn_rows }
+import ./unseen { padding, retyped }
 
 fn problem_with(text: Str) -> Text {
   _ = Drill.read(text) catch e { return "{e}" }
@@ -82,23 +83,6 @@ test "every line break and control character is refused in any name" {
   }
 }
 
-// Another way to type a name, which looks the same on a sheet.
-fn retyped(edit rng: random.Rng, name: Str) -> Text {
-  spaces: List<Text> = [" ", "  ", "\u{a0}", "\u{202f}", "\u{3000}"]
-  unseen: List<Text> = ["", "", "\u{ad}", "\u{200b}", "\u{200d}", "\u{2060}", "\u{feff}"]
-  var typed = ""
-  for c in " {name} ".chars {
-    typed.add(unseen[rng.below(unseen.size)])
-    typed.add(match c {
-      ' ' => spaces[rng.below(spaces.size)]
-      'é' if rng.below(2) == 0 => "e\u{301}"
-      else => "{c}"
-    })
-  }
-
-  typed
-}
-
 test "a drill is the same however its names are typed" (seed: u64) {
   var rng = random.new(seed), plain = "set,performer,x,y,rank\n", typed = copy plain
   for set in ["1", "Entrée 2"] {
@@ -159,14 +143,6 @@ test "two headings can't look the same" {
 test "a name with nothing to see is blank" {
   expect problem_with("set,performer,x,y\n1,{each("\u{a0}", "\u{200b}", "\u{ad}")},0,0")
     == "performer: must be one line of text, and not blank, on line 2"
-}
-
-// Up to two characters that can't be seen.
-fn padding(edit rng: random.Rng) -> Text {
-  unseen = " \t\u{a0}\u{2009}\u{202f}\u{3000}\u{ad}\u{200b}\u{200e}\u{202e}\u{feff}".char_list()
-  var typed = ""
-  for _ in 0..rng.below(3) { typed.push_char(unseen[rng.below(unseen.size)]) }
-  typed
 }
 
 fn quoted(cell: Str) -> Text { "\"{cell.replace("\"", "\"\"")}\"" }
