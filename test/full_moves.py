@@ -1,5 +1,5 @@
 #!/usr/bin/env python3
-"""Gives full_show.py's show counts, and works out every move again from the printed directions, in
+"""Gives a full show counts, and works out every move again from the printed directions, in
 exact fractions. Then it does the same for a move across very many sets."""
 import random
 import re
@@ -8,17 +8,11 @@ from fractions import Fraction
 from itertools import accumulate, permutations
 from math import floor, isqrt
 
-from full_show import landmarks_of, make_show, read_sheets, run, spot_of
+from full_show import landmarks_of, read_sheets, spot_of
+from program import run
+from shows import make_show, write_show
 
 HALF = Fraction(1, 2)
-
-
-def write(name, show, counts):
-    with open(name, "w") as file:
-        file.write("set,performer,x,y,rank,counts\n")
-        for (number, performer), (x, y, rank) in show.items():
-            own = counts[number] if counts else ""
-            file.write(f"{number},{performer},{x / 100:.2f},{y / 100:.2f},{rank},{own}\n")
 
 
 def step_size(start, end, counts):
@@ -50,8 +44,8 @@ def crowded_pairs(places, fraction):
 
 def check(show, counts, level, fraction):
     """Returns how many pairs meet halfway."""
-    write("plain.csv", show, None)
-    write("counted.csv", show, counts)
+    write_show("plain.csv", show, [""] * len(counts))
+    write_show("counted.csv", show, counts)
     options, landmarks = ["--field", level, "--fraction", fraction], landmarks_of(level)
     plain = run("sheets", "plain.csv", *options)
     sheets = run("sheets", "counted.csv", "--halfway", *options)

@@ -1,12 +1,13 @@
 #!/usr/bin/env python3
-"""Revises full_show.py's show, and works out the reprints again from the two drills' printed
-sheets. Then it does the same for one performer in very many sets."""
+"""Revises a full show, and works out the reprints again from the two drills' printed sheets.
+Then it does the same for one performer in very many sets."""
 import random
 import re
 from functools import cache
 
-from full_moves import write
-from full_show import PERFORMERS, SETS, by_performer, landmarks_of, make_show, run, spot_of
+from full_show import landmarks_of, spot_of
+from program import run
+from shows import PERFORMERS, SETS, by_performer, make_show, write_show
 
 
 def sheets_in(text):
@@ -33,8 +34,8 @@ def lines_of(sheet, level):
 
 def check(printed, printed_counts, revised, revised_counts, level, fraction):
     """Returns the performers who are listed."""
-    write("printed.csv", printed, printed_counts)
-    write("revised.csv", revised, revised_counts)
+    write_show("printed.csv", printed, printed_counts)
+    write_show("revised.csv", revised, revised_counts)
     options = ["--field", level, "--fraction", fraction]
     whole = run("sheets", "revised.csv", *options)
     earlier = sheets_in(run("sheets", "printed.csv", *options).stdout)
@@ -90,15 +91,16 @@ if __name__ == "__main__":
     rng = random.Random(4)
     show = make_show()
     counts = [0] + [rng.randint(1, 32) for _ in range(SETS)]
+    blank = [""] * len(counts)
     revised = revise(show, rng)
     edited = {performer for (_, performer), _ in set(show.items()) ^ set(revised.items())}
 
     # Some are listed only because of their neighbors, and some keep their sheets.
-    for level, fraction, both in ("high-school", "1/4", counts), ("pro", "1", None):
+    for level, fraction, both in ("high-school", "1/4", counts), ("pro", "1", blank):
         listed = check(show, both, revised, both, level, fraction)
         assert listed - edited and len(listed) < PERFORMERS
 
-    assert len(check(by_performer(show), None, revised, counts, "college", "1/2")) == PERFORMERS
+    assert len(check(by_performer(show), blank, revised, counts, "college", "1/2")) == PERFORMERS
 
     # Every other set is dropped, so every one that's left has changed.
     long = {(number, "P0"): (number % 2000, 0, "") for number in range(1, 20_001)}

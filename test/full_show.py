@@ -1,41 +1,15 @@
 #!/usr/bin/env python3
 """Runs every command on a show for a very large band, and checks the printed sheets with a reader
 and a field of its own, which share nothing with the program's."""
-import os
 import random
 import re
-import subprocess
 from collections import defaultdict
 from fractions import Fraction
 
-PERFORMERS, SETS = 500, 100
+from program import run
+from shows import by_performer, make_show, write_show
+
 HASH_INCHES = {"high-school": 640, "college": 720, "pro": 849}
-
-
-def make_show():
-    """Returns {(set, performer): (x, y, rank)}, with x and y in hundredths of a step."""
-    rng, show = random.Random(1), {}
-    for number in range(1, SETS + 1):
-        for first in range(0, PERFORMERS, 20):  # A rank of ten, and its mirror image.
-            holds = number > 1 and rng.random() < 0.2
-            x, y = rng.randint(-500, 9000), rng.randint(-500, 9000)
-            dx, dy = rng.choice([0, 200, rng.randint(-300, 300)]), rng.randint(-300, 300)
-            for at in range(20):
-                side, place = (1, at) if at < 10 else (-1, at - 10)
-                moved = (side * (x + place * dx), y + place * dy, f"r{first + at - place}")
-                performer = f"P{first + at}"
-                show[number, performer] = show[number - 1, performer] if holds else moved
-    return show
-
-
-def by_performer(show):
-    return dict(sorted(show.items(), key=lambda row: (int(row[0][1][1:]), row[0][0])))
-
-
-def run(*arguments):
-    done = subprocess.run([os.environ["PROGRAM"], *arguments], capture_output=True, text=True)
-    assert done.returncode == (1 if done.stderr else 0), done.stderr[-500:]
-    return done
 
 
 def distance(words, negative):
@@ -76,11 +50,7 @@ def read_sheets(text, landmarks):
 
 def check(show, level, fraction):
     """The file has its rows in the order of `show`."""
-    with open("show.csv", "w") as file:
-        file.write("set,performer,x,y,rank\n")
-        for (number, performer), (x, y, rank) in show.items():
-            file.write(f"{number},{performer},{x / 100:.2f},{y / 100:.2f},{rank}\n")
-
+    write_show("show.csv", show)
     options = ["show.csv", "--field", level, "--fraction", fraction]
     sheets = run("sheets", *options)
     landmarks = landmarks_of(level)

@@ -1,16 +1,7 @@
 #!/usr/bin/env python3
-"""Pads every cell of full_show.py's show and puts slips in it, which may only add warnings."""
-import os
-import subprocess
-
-from full_show import PERFORMERS, SETS, make_show
-
-
-def run(command, rows):
-    with open("show.csv", "w", encoding="utf-8") as file:
-        file.writelines(",".join(row) + "\n" for row in rows)
-    return subprocess.run([os.environ["PROGRAM"], command, "show.csv"], capture_output=True,
-                          encoding="utf-8")
+"""Pads every cell of a full show and puts slips in it, which may only add warnings."""
+from program import run
+from shows import PERFORMERS, SETS, make_show, rows_of, write_rows
 
 
 def padded(rows):
@@ -19,19 +10,23 @@ def padded(rows):
         yield ["", "\u00a0", ""]
 
 
+def warnings_of(name, slips):
+    return "".join(f"coords: {name}: {slip}\n" for slip in slips)
+
+
 def main():
-    rows = [["set", "performer", "x", "y", "rank", "counts"]]
-    for (number, performer), (x, y, rank) in make_show().items():
-        rows.append([str(number), performer, f"{x / 100:.2f}", f"{y / 100:.2f}", rank, "8"])
+    rows = rows_of(make_show(), [8] * (SETS + 1))
+    write_rows("plain.csv", rows)
 
     # The last performer's row for set 1 is forgotten, and added at the end.
     slipped = rows[:PERFORMERS] + rows[PERFORMERS + 1:] + [rows[PERFORMERS]]
     slipped = [slipped[0] + ["Note"]] + [row + ["turn"] for row in slipped[1:]]
-    warnings = ("coords: show.csv: column 7 is ignored: Note\n"
-                "coords: show.csv: sets go as first named, "
-                f"though P{PERFORMERS - 1} has {SETS} before 1\n")
+    write_rows("typed.csv", padded(slipped))
+    warnings = warnings_of("typed.csv", [
+        "column 7 is ignored: Note",
+        f"sets go as first named, though P{PERFORMERS - 1} has {SETS} before 1"])
     for command in "sheets", "compare", "distortion", "reprints", "strides":
-        plain, typed = run(command, rows), run(command, padded(slipped))
+        plain, typed = run(command, "plain.csv"), run(command, "typed.csv", slips=warnings)
         assert plain.stdout and (typed.stdout, typed.returncode) == (plain.stdout, plain.returncode)
         assert typed.stderr == warnings + plain.stderr
 
@@ -39,12 +34,13 @@ def main():
     numbers = range(1, 10_001)
     twins = [[f"{zero}{number}", f"P{zero}{number}", "0", "0", "r;R", "8"]
              for zero in ("", "0") for number in numbers]
-    done = run("strides", rows[:1] + twins)
-    assert done.returncode == 0
-    assert done.stderr.replace("coords: show.csv: ", "").splitlines() == (
+    write_rows("twins.csv", rows[:1] + twins)
+    warnings = warnings_of("twins.csv", (
         [f"sets look alike: {number}, 0{number}" for number in numbers]
         + [f"performers look alike: P{number}, P0{number}" for number in numbers]
-        + [f"ranks look alike in set {row[0]}: r, R" for row in twins])
+        + [f"ranks look alike in set {row[0]}: r, R" for row in twins]))
+    done = run("strides", "twins.csv", slips=warnings)
+    assert (done.returncode, done.stderr) == (0, warnings)
 
 
 if __name__ == "__main__":
