@@ -8,7 +8,7 @@ from fractions import Fraction
 from itertools import accumulate, permutations
 from math import floor, isqrt
 
-from full_show import landmarks_of, read_sheets, spot_of
+from printed import landmarks_of, read_sheets, table_cells
 from program import run
 from shows import make_show, write_show
 
@@ -42,65 +42,79 @@ def crowded_pairs(places, fraction):
             for (a, a_y), (b, b_y) in permutations(file, 2) if abs(a_y - b_y) < fraction}
 
 
+def moves_in(lines):
+    """Yields each move's set and performer, with the lines that it goes from and to."""
+    for (number, performer), line in lines.items():
+        if line.previous_set is not None:
+            yield number, performer, lines[line.previous_set, performer], line
+
+
+def check_moves(lines, counts):
+    for line in lines.values():
+        if line.previous_set is None:
+            assert (line.counts, line.step_size, line.halfway) == ("-", "-", None)
+
+    totals = list(accumulate(counts))
+    for number, _, start, end in moves_in(lines):
+        assert int(end.counts) == totals[number] - totals[end.previous_set]
+        assert end.step_size == step_size(start.spot, end.spot, int(end.counts))
+
+
+def check_halfway_lines(lines, level, fraction):
+    for number, _, start, end in moves_in(lines):
+        half = end.halfway
+        assert (half is not None) == (start.spot != end.spot and number == end.previous_set + 1)
+        if half:
+            middle = middle_of(start.spot, end.spot, landmarks_of(level), fraction)
+            assert (half.spot, half.landmark) == middle
+            assert (half.counts, half.step_size) == (f"at {int(end.counts) / 2:g}", "-")
+
+
+def check_halfway_warnings(lines, warnings, fraction):
+    """Returns how many pairs meet halfway."""
+    places = {(number, performer): (end.halfway or end).spot
+              for number, performer, _, end in moves_in(lines) if number == end.previous_set + 1}
+    pairs = crowded_pairs(places, fraction)
+
+    # A warning names one marcher and everyone who's on one spot with them, so it can have more.
+    warned = [(int(number), crowd.split(", "))
+              for number, crowd in re.findall(r"halfway to set (\d+): (.*)", warnings)]
+    assert pairs <= {(number, a, b) for number, crowd in warned for a, b in permutations(crowd, 2)}
+    for number, crowd in warned:
+        assert any(all(a == b or (number, a, b) in pairs for b in crowd) for a in crowd)
+    return len(pairs) // 2
+
+
+def check_strides(lines, output):
+    strides = [[str(number), performer, end.counts, end.step_size]
+               for number, performer, start, end in moves_in(lines) if start.spot != end.spot]
+    too_long = [row for row in strides if Fraction(row[3].split()[0]) < 5]
+    too_long.sort(key=lambda row: int(row[0]))
+    listed = output.splitlines()
+    assert table_cells(listed[1:-2]) == too_long
+    assert listed[-1] == f"Too long: {len(too_long)} of {len(strides)} moves."
+
+
 def check(show, counts, level, fraction):
     """Returns how many pairs meet halfway."""
     write_show("plain.csv", show, [""] * len(counts))
     write_show("counted.csv", show, counts)
-    options, landmarks = ["--field", level, "--fraction", fraction], landmarks_of(level)
+    options = ["--field", level, "--fraction", fraction]
     plain = run("sheets", "plain.csv", *options)
-    sheets = run("sheets", "counted.csv", "--halfway", *options)
-    spots, totals = read_sheets(plain.stdout, landmarks), list(accumulate(counts))
+    counted = run("sheets", "counted.csv", "--halfway", *options)
+    strides = run("strides", "counted.csv", *options)
 
-    seen, strides, halfway, half = [], [], {}, None
-    for line in sheets.stdout.splitlines():
-        cells = re.split("  +", line)
-        if line.startswith("Performer "):
-            performer, earlier = line.split()[1], None
-        elif cells[0] == "half":
-            assert half is None
-            half = cells
-        elif cells[0].isdigit():
-            number, (_, taken, across, deep, size) = int(cells[0]), cells
-            seen.append((number, performer))
-            *end, words = spots[number, performer]
-            assert (across.split(": ")[-1], deep) == words
-            assert list(spot_of(across, deep, landmarks)) == end
-            if earlier is None:
-                assert (taken, size, half) == ("-", "-", None)
-            else:
-                *start, _ = spots[earlier, performer]
-                assert int(taken) == totals[number] - totals[earlier]
-                assert size == step_size(start, end, int(taken))
-                assert (half is not None) == (start != end and number == earlier + 1)
-                if start != end:
-                    strides.append([cells[0], performer, taken, size])
-                if half:
-                    middle, landmark = middle_of(start, end, landmarks, Fraction(fraction))
-                    assert spot_of(half[2], half[3], landmarks) == middle
-                    assert half[3].endswith(landmark)
-                    assert (half[1], half[4]) == (f"at {int(taken) / 2:g}", "-")
-                if number == earlier + 1:
-                    halfway[number, performer] = middle if half else end
-            earlier, half = number, None
-    assert seen == list(spots)
+    # Counts change no set's directions or warnings.
+    plain_lines, lines = read_sheets(plain.stdout, level), read_sheets(counted.stdout, level)
+    assert list(lines) == list(plain_lines)
+    for marcher, line in lines.items():
+        assert line._replace(counts=None, step_size=None, halfway=None) == plain_lines[marcher]
+    assert re.sub(".*halfway.*\n", "", counted.stderr) == strides.stderr == plain.stderr
 
-    # A warning names one marcher and everyone who's on one spot with them, so it can have more.
-    pairs = crowded_pairs(halfway, Fraction(fraction))
-    warned = [(int(number), crowd.split(", "))
-              for number, crowd in re.findall(r"halfway to set (\d+): (.*)", sheets.stderr)]
-    assert pairs <= {(number, a, b) for number, crowd in warned for a, b in permutations(crowd, 2)}
-    for number, crowd in warned:
-        assert any(all(a == b or (number, a, b) in pairs for b in crowd) for a in crowd)
-    assert re.sub(".*halfway.*\n", "", sheets.stderr) == plain.stderr
-
-    listed = run("strides", "counted.csv", *options)
-    too_long = [row for row in strides if Fraction(row[3].split()[0]) < 5]
-    too_long.sort(key=lambda row: int(row[0]))
-    lines = listed.stdout.splitlines()
-    assert [re.split("  +", line) for line in lines[1:-2]] == too_long
-    assert lines[-1] == f"Too long: {len(too_long)} of {len(strides)} moves."
-    assert listed.stderr == plain.stderr
-    return len(pairs) // 2
+    check_moves(lines, counts)
+    check_halfway_lines(lines, level, Fraction(fraction))
+    check_strides(lines, strides.stdout)
+    return check_halfway_warnings(lines, counted.stderr, Fraction(fraction))
 
 
 if __name__ == "__main__":

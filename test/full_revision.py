@@ -2,34 +2,16 @@
 """Revises a full show, and works out the reprints again from the two drills' printed sheets.
 Then it does the same for one performer in very many sets."""
 import random
-import re
-from functools import cache
 
-from full_show import landmarks_of, spot_of
+from printed import read_sheet, split_sheets, table_cells
 from program import run
 from shows import PERFORMERS, SETS, by_performer, make_show, write_show
 
 
-def sheets_in(text):
-    """Returns {performer: their sheet's text}."""
-    return {sheet.split()[1]: sheet.rstrip("\n") for sheet in text.split("\n\n")}
-
-
-@cache
-def spot_on(level, across, deep):
-    return spot_of(across, deep, landmarks_of(level))
-
-
-def lines_of(sheet, level):
+def arrivals_on(sheet, level):
     """Returns {set: (the spot, the set before, the counts)}, in the sheet's order."""
-    lines, before = {}, None
-    headings, *rows = (re.split("  +", line) for line in sheet.splitlines()[1:])
-    for row in rows:
-        cells = dict(zip(headings, row))
-        spot = spot_on(level, cells["Side to side"], cells["Front to back"])
-        lines[cells["Set"]] = (spot, before, cells.get("Counts", "-"))
-        before = cells["Set"]
-    return lines
+    return {str(number): (line.spot, line.previous_set, line.counts or "-")
+            for number, line in read_sheet(sheet, level).items()}
 
 
 def check(printed, printed_counts, revised, revised_counts, level, fraction):
@@ -38,15 +20,15 @@ def check(printed, printed_counts, revised, revised_counts, level, fraction):
     write_show("revised.csv", revised, revised_counts)
     options = ["--field", level, "--fraction", fraction]
     whole = run("sheets", "revised.csv", *options)
-    earlier = sheets_in(run("sheets", "printed.csv", *options).stdout)
-    later = sheets_in(whole.stdout)
+    printed_sheets = split_sheets(run("sheets", "printed.csv", *options).stdout)
+    revised_sheets = split_sheets(whole.stdout)
 
     rows = []
-    for performer, sheet in later.items():
-        if sheet == earlier.get(performer):
+    for performer, sheet in revised_sheets.items():
+        if sheet == printed_sheets.get(performer):
             continue
-        old = lines_of(earlier[performer], level) if performer in earlier else {}
-        new = lines_of(sheet, level)
+        old = arrivals_on(printed_sheets[performer], level) if performer in printed_sheets else {}
+        new = arrivals_on(sheet, level)
         changed = [name for name in new if old.get(name) != new[name]]
         dropped = [name for name in old if name not in new]
         if changed or dropped:
@@ -54,16 +36,16 @@ def check(printed, printed_counts, revised, revised_counts, level, fraction):
 
     reprints = run("reprints", "revised.csv", "--since", "printed.csv", *options)
     *table, _, total = reprints.stdout.splitlines()
-    assert [re.split("  +", line) for line in table[1:]] == rows
-    assert total == f"Reprints: {len(rows)} of {len(later)}."
+    assert table_cells(table[1:]) == rows
+    assert total == f"Reprints: {len(rows)} of {len(revised_sheets)}."
 
     listed = [row[0] for row in rows]
     sheets = run("sheets", "revised.csv", "--since", "printed.csv", *options)
-    assert sheets.stdout == "\n".join(f"{later[performer]}\n" for performer in listed)
+    assert sheets.stdout == "\n".join(f"{revised_sheets[performer]}\n" for performer in listed)
     assert sheets.stderr == reprints.stderr == whole.stderr
 
     itself = run("reprints", "revised.csv", "--since", "revised.csv", *options)
-    assert itself.stdout == f"Reprints: 0 of {len(later)}.\n"
+    assert itself.stdout == f"Reprints: 0 of {len(revised_sheets)}.\n"
     return set(listed)
 
 
