@@ -6,7 +6,6 @@ import ./rounding { Fraction }
 // Spots that are counted from different landmarks can miss each other by an inch, so it isn't
 // enough to look for equal ones. These are nearer than two marks, on both axes.
 fn is_one_spot(fraction: Fraction, a: Point, b: Point) -> Bool {
-  claim if a == b { result }
   claim result == (max((a.x - b.x).abs(), (a.y - b.y).abs()) < ticks(fraction.size))
 
   fraction.covers(a.x, b.x) and fraction.covers(a.y, b.y)

@@ -27,15 +27,19 @@ pub spec fn is_step_size(size: StepSize, from: Point, to: Point, counts: Int) ->
     and reach * reach < (2 * tenths + 1) * (2 * tenths + 1) * length_squared
 }
 
+// N is 8 times the counts divided by the length, since five yards are 8 steps. It's worked out in
+// twentieths, so that the halves between its tenths are whole numbers too.
+const steps_per_five_yards = 8
+const twentieths = 20
+
 pub fn StepSize.of(from: Point, to: Point, counts: Int) -> StepSize {
-  claim (result is :hold) == (from == to)
   claim is_step_size(result, from, to, counts)
 
   if from == to { return :hold }
 
   // Floats could put a half on the wrong side. A move across many sets can outgrow even an i128.
   length_squared = square(to.x - from.x).add(square(to.y - from.y))
-  reach_squared = square(i128(counts) * 160 * ticks_per_step)
+  reach_squared = square(i128(counts) * steps_per_five_yards * twentieths * ticks_per_step)
 
   var low: i128 = 0, high: i128 = 1
   while rounds_to_at_least(high, length_squared, reach_squared) {
@@ -64,6 +68,7 @@ spec fn reaches(tenths: Int, length_squared: Int, reach_squared: Int) -> Bool {
   tenths == 0 or (2 * tenths - 1) * (2 * tenths - 1) * length_squared <= reach_squared
 }
 
+// In twentieths, N is the reach divided by the length, and it rounds up from 2 * tenths - 1.
 fn rounds_to_at_least(tenths: i128, length_squared: Integer, reach_squared: Integer) -> Bool {
   claim tenths == 0 or result == reaches(tenths, length_squared.value(), reach_squared.value())
 

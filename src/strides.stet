@@ -10,7 +10,8 @@ pub type Limit = StepsToFive where it > 0, "must be above 0"
 // A performer's move, and the set where it ends.
 pub data Stride { set: Text, set_index: Size, performer: Text, move: Move }
 
-// This goes by the step size as it's printed.
+// This goes by the step size as it's printed. A Limit has one decimal place, so its `units` are
+// tenths too.
 pub fn Stride.is_too_long(self, limit: Limit) -> Bool {
   @move.step_size is :to_five(tenths) and tenths < limit.units
 }
