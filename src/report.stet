@@ -151,52 +151,47 @@ pub fn comparison(pairings: [Pairing]) -> Text {
 // `listed` is who needs a new sheet. Each is shown with the sets in which the old one is wrong, and
 // those in which it just rounds another way.
 pub fn reprints(fraction: Fraction, listed: [Text], out_of: Size, pairings: [Pairing]) -> Text {
-  claim listed.is_empty() or any unicode.format_table(rows, _) returned table_text {
-    result.starts_with(table_text)
-      and rows.size == 1 + listed.size
-      and every at, performer in listed { rows[1 + at].first() == performer }
-  }
-
-  total = reprint_total(listed.size, out_of)
-  if listed.is_empty() { return total }
+  claim has_reprint_rows(result, listed)
 
   changes = pairings
     .filter(pairing => pairing.is_change())
     .group_by(pairing => pairing.newer.marcher.performer)
-  var rows: List<List<Text>> = [["Performer", "Wrong in sets", "Adjusted in sets"]]
-  for performer in listed {
-    wrong = changes[performer].filter(change => change.older.is_wrong(fraction))
-    adjusted = changes[performer].filter(change => not change.older.is_wrong(fraction))
-    rows.push([
-      performer,
-      set_names(wrong.map(change => change.set)),
-      set_names(adjusted.map(change => change.set)),
-    ])
-  }
+  rows = listed.map(performer => older_reprint_row(fraction, performer, changes[performer]))
+  reprint_table(["Performer", "Wrong in sets", "Adjusted in sets"], rows, out_of)
+}
 
-  "{unicode.format_table(rows, [])}\n{total}"
+fn older_reprint_row(fraction: Fraction, performer: Text, changes: [Pairing]) -> List<Text> {
+  wrong = changes.filter(change => change.older.is_wrong(fraction))
+  adjusted = changes.filter(change => not change.older.is_wrong(fraction))
+  reprint_row(performer, wrong.map(change => change.set), adjusted.map(change => change.set))
 }
 
 // `listed` is who needs a new sheet after the drill was revised.
 pub fn revision(listed: [Reprint], out_of: Size) -> Text {
-  claim listed.is_empty() or any unicode.format_table(rows, _) returned table_text {
-    result.starts_with(table_text)
-      and rows.size == 1 + listed.size
-      and every at, reprint in listed { rows[1 + at].first() == reprint.performer }
-  }
+  claim has_reprint_rows(result, listed.map(reprint => reprint.performer))
 
-  total = reprint_total(listed.size, out_of)
-  if listed.is_empty() { return total }
-
-  var rows: List<List<Text>> = [["Performer", "Changed in sets", "Dropped from sets"]]
-  for reprint in listed {
-    rows.push([reprint.performer, set_names(reprint.changed), set_names(reprint.dropped)])
-  }
-
-  "{unicode.format_table(rows, [])}\n{total}"
+  rows = listed.map(reprint => reprint_row(reprint.performer, reprint.changed, reprint.dropped))
+  reprint_table(["Performer", "Changed in sets", "Dropped from sets"], rows, out_of)
 }
 
-fn reprint_total(count: Size, out_of: Size) -> Text { "Reprints: {count} of {out_of}.\n" }
+// The text begins with a table that has a row for each of the performers, and for nobody else.
+spec fn has_reprint_rows(text: Text, listed: [Text]) -> Bool {
+  listed.is_empty() or any unicode.format_table(rows, _) returned table_text {
+    text.starts_with(table_text)
+      and rows.size == 1 + listed.size
+      and every at, performer in listed { rows[1 + at].first() == performer }
+  }
+}
+
+fn reprint_table(take headings: List<Text>, take rows: List<List<Text>>, out_of: Size) -> Text {
+  total = "Reprints: {rows.size} of {out_of}.\n"
+  if rows.is_empty() { return total }
+  "{unicode.format_table([headings] + rows, [])}\n{total}"
+}
+
+fn reprint_row(performer: Text, sets: [Text], other_sets: [Text]) -> List<Text> {
+  [performer, set_names(sets), set_names(other_sets)]
+}
 
 fn set_names(sets: [Text]) -> Text {
   if sets.is_empty() { "-" } else { sets.join(", ") }

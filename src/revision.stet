@@ -63,12 +63,13 @@ fn Reprint.new(performer: Text, printed: [Arrival], revised: [Arrival]) -> Repri
 
 // The performer's two sheets have the same sets in the same order, with the same spots and counts.
 pub spec fn marches_alike(performer: Text, printed: Version, revised: Version) -> Bool {
-  earlier = own_lines(performer, printed.pages)
-  later = own_lines(performer, revised.pages)
-  earlier.size == later.size and every at, line in later {
-    line.set == earlier[at].set
-      and line.spot == earlier[at].spot
-      and counts_on(later, at, revised.drill.timing) == counts_on(earlier, at, printed.drill.timing)
+  printed_lines = own_lines(performer, printed.pages)
+  revised_lines = own_lines(performer, revised.pages)
+  printed_lines.size == revised_lines.size and every at, line in revised_lines {
+    line.set == printed_lines[at].set
+      and line.spot == printed_lines[at].spot
+      and counts_on(revised_lines, at, revised.drill.timing)
+        == counts_on(printed_lines, at, printed.drill.timing)
   }
 }
 
@@ -79,17 +80,17 @@ pub fn reprints_between(printed: Version, revised: Version, performers: [Text]) 
   claim result.map(reprint => reprint.performer)
     == performers.filter(performer => not marches_alike(performer, printed, revised))
 
-  earlier = sheets_of(printed.pages, performers)
-  later = sheets_of(revised.pages, performers)
+  printed_sheets = sheets_of(printed.pages, performers)
+  revised_sheets = sheets_of(revised.pages, performers)
   var reprints = List<Reprint>()
   for at, performer in performers {
-    before = arrivals_of(earlier[at], printed.drill.timing)
-    after = arrivals_of(later[at], revised.drill.timing)
-    reprint = Reprint(performer, before, after)
+    printed_arrivals = arrivals_of(printed_sheets[at], printed.drill.timing)
+    revised_arrivals = arrivals_of(revised_sheets[at], revised.drill.timing)
+    reprint = Reprint(performer, printed_arrivals, revised_arrivals)
     is_current = reprint.changed.is_empty() and reprint.dropped.is_empty()
     prove is_current == marches_alike(performer, printed, revised) by {
       each_set_once(printed.drill, printed.pages, performer)
-      kept_exactly_when_alike(performer, printed, revised, before, after)
+      kept_exactly_when_alike(performer, printed, revised, printed_arrivals, revised_arrivals)
     }
 
     if not is_current { reprints.push(reprint) }
@@ -122,19 +123,30 @@ proof fn kept_exactly_when_alike(
   performer: Text,
   printed: Version,
   revised: Version,
-  before: [Arrival],
-  after: [Arrival],
+  printed_arrivals: [Arrival],
+  revised_arrivals: [Arrival],
 ) {
-  require are_arrivals_of(own_lines(performer, printed.pages), printed.drill.timing, before)
-  require are_arrivals_of(own_lines(performer, revised.pages), revised.drill.timing, after)
+  require are_arrivals_of(
+    own_lines(performer, printed.pages),
+    printed.drill.timing,
+    printed_arrivals,
+  )
+  require are_arrivals_of(
+    own_lines(performer, revised.pages),
+    revised.drill.timing,
+    revised_arrivals,
+  )
   require own_lines(performer, printed.pages).all_distinct(line => line.set)
 
   claim marches_alike(performer, printed, revised)
-    == ((every arrival in after { before.has(arrival) }) and every was in before {
-      any arrival in after { arrival.set == was.set }
-    })
+    == ((every arrival in revised_arrivals { printed_arrivals.has(arrival) })
+      and every was in printed_arrivals {
+        any arrival in revised_arrivals { arrival.set == was.set }
+      })
 
-  if every arrival in after { before.has(arrival) } { same_start(before, after, after.size) }
+  if every arrival in revised_arrivals { printed_arrivals.has(arrival) } {
+    same_start(printed_arrivals, revised_arrivals, revised_arrivals.size)
+  }
 }
 
 // Whoever keeps their printed sheet is sent just where a new one would send them.
@@ -154,7 +166,8 @@ pub proof fn nobody_is_misled(
   lines_are_entries(performer, revised.pages, set, spot)
 }
 
-pub proof fn no_revision_lists_nobody(version: Version, performers: [Text]) {
+// A drill that's compared with itself lists nobody.
+pub proof fn unchanged_drill_needs_no_reprints(version: Version, performers: [Text]) {
   require is_edition_of(version.drill, version.pages)
 
   claim reprints_between(version, version, performers).is_empty()

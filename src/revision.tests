@@ -7,10 +7,10 @@ fn listed(columns: Str, printed_rows: Str, revised_rows: Str) -> List<Text> {
   grid = grid_of(:college, 1)
   printed = Drill.read("set,performer,x,y{columns}\n{printed_rows}")
   revised = Drill.read("set,performer,x,y{columns}\n{revised_rows}")
-  (before, after) = (new_edition(grid, printed), new_edition(grid, revised))
+  (printed_pages, revised_pages) = (new_edition(grid, printed), new_edition(grid, revised))
   reprints = reprints_between(
-    Version { drill: printed, pages: before },
-    Version { drill: revised, pages: after },
+    Version { drill: printed, pages: printed_pages },
+    Version { drill: revised, pages: revised_pages },
     revised.performers,
   )
 
