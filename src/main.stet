@@ -7,19 +7,20 @@ import system
 import ./comparison { is_moved, needing_reprints, pairings }
 import ./crowding { crowds, is_crowded }
 import ./drill { Drill }
-import ./edition { Page, is_edition_of, new_edition }
+import ./edition { Page, new_edition }
 import ./field { Field }
 import ./halfway { halfway_pages }
 import ./legacy { Legacy, Level }
 import ./names { tidy }
 import ./old_edition { old_edition }
 import ./report
-import ./revision { Reprint, Version, marches_alike, reprints_between }
+import ./revision { Reprint, marches_alike, reprints_between }
 import ./rounding { Fraction, Grid }
 import ./sheet { own_lines, sheets_of }
 import ./slips { Slip }
 import ./strides { Limit, strides_of }
 import ./timing { Timing }
+import ./version { Version }
 
 // Writes marchers' coordinate sheets, and checks them against the older module's.
 data Options {
@@ -117,53 +118,39 @@ fn chosen_performers(drill: Drill, typed: [Text]) -> List<Text> {
   drill.performers.filter(performer => names.is_empty() or names.has(performer))
 }
 
-fn old_pages(level: Level, grid: Grid, drill: Drill) -> List<Page> {
-  old_edition(level, grid, drill) catch e {
+fn old_pages(level: Level, version: Version) -> List<Page> {
+  old_edition(level, version.grid, version.drill) catch e {
     words = "{e.wording.across}; {e.wording.deep}"
     fail Failure { exit_code: unreadable, message: "can't read the older module's words: {words}" }
   }
 }
 
-// `pages` is the new edition, on this grid, of the drill that was read from `file`.
-spec fn is_version_in(file: cli.File, grid: Grid, drill: Drill, pages: [Page]) -> Bool {
-  read_drill(file) returned drill and new_edition(grid, drill) returned pages
+// The version has the drill that was read from `file`, and its new edition on this grid.
+spec fn is_version_in(file: cli.File, grid: Grid, version: Version) -> Bool {
+  version.grid == grid
+    and read_drill(file) returned version.drill
+    and new_edition(grid, version.drill) returned version.pages
 }
 
 // `file` has the drill that the band's sheets were printed from.
-fn reprints_since(
-  file: cli.File,
-  grid: Grid,
-  revised: Version,
-  performers: [Text],
-) -> List<Reprint> {
+fn reprints_since(file: cli.File, revised: Version, performers: [Text]) -> List<Reprint> {
   claim if succeeds {
-    any new_edition(_, printed) returned pages {
-      is_version_in(file, grid, printed, pages)
-        and result.map(reprint => reprint.performer) == performers.filter(performer => {
-          not marches_alike(performer, Version { drill: printed, pages }, revised)
-        })
+    any Version.new(_, _) returned printed {
+      is_version_in(file, revised.grid, printed)
+        and result.map(reprint => reprint.performer)
+          == performers.filter(performer => not marches_alike(performer, printed, revised))
     }
   }
 
-  printed = read_drill(file)
-  pages = new_edition(grid, printed)
-  reprints_between(Version { drill: printed, pages }, revised, performers)
+  reprints_between(Version(revised.grid, read_drill(file)), revised, performers)
 }
 
 // Whose sheets the `sheets` command prints.
-fn performers_to_print(
-  wanted: Sheets,
-  level: Level,
-  grid: Grid,
-  drill: Drill,
-  newer: [Page],
-) -> List<Text> {
-  proved require is_edition_of(drill, newer)
-
+fn performers_to_print(wanted: Sheets, level: Level, version: Version) -> List<Text> {
   claim if succeeds { result.all_distinct(performer => performer) }
   claim if succeeds and wanted.since is none and not wanted.reprints {
     every performer: Text {
-      result.has(performer) == is_asked_for(performer, drill, wanted.performer)
+      result.has(performer) == is_asked_for(performer, version.drill, wanted.performer)
     }
   }
 
@@ -171,128 +158,124 @@ fn performers_to_print(
     any old_edition(_, _, _) returned older {
       every performer: Text {
         result.has(performer)
-          == (is_asked_for(performer, drill, wanted.performer)
-            and is_moved(performer, older, newer))
+          == (is_asked_for(performer, version.drill, wanted.performer)
+            and is_moved(performer, older, version.pages))
       }
     }
   }
 
   claim if succeeds and wanted.since is some(file) {
-    any new_edition(_, printed) returned pages {
-      is_version_in(file, grid, printed, pages) and every performer: Text {
+    any Version.new(_, _) returned printed {
+      is_version_in(file, version.grid, printed) and every performer: Text {
         result.has(performer)
-          == (is_asked_for(performer, drill, wanted.performer)
-            and not marches_alike(
-              performer,
-              Version { drill: printed, pages },
-              Version { drill, pages: newer },
-            ))
+          == (is_asked_for(performer, version.drill, wanted.performer)
+            and not marches_alike(performer, printed, version))
       }
     }
   }
 
-  chosen = chosen_performers(drill, wanted.performer)
+  chosen = chosen_performers(version.drill, wanted.performer)
 
   // Without these steps, the proofs about whose sheets are printed take a long search.
   prove chosen.all_distinct(performer => performer)
   prove every performer: Text {
-    chosen.has(performer) == is_asked_for(performer, drill, wanted.performer)
+    chosen.has(performer) == is_asked_for(performer, version.drill, wanted.performer)
   }
 
   if wanted.since is some(file) {
-    revised = Version { drill, pages: newer }
-    return reprints_since(file, grid, revised, chosen).map(reprint => reprint.performer)
+    return reprints_since(file, version, chosen).map(reprint => reprint.performer)
   }
 
   // A full run of sheets has no use for the old directions.
   if not wanted.reprints { return chosen }
-  needing_reprints(chosen, pairings(old_pages(level, grid, drill), newer))
+  needing_reprints(chosen, pairings(old_pages(level, version), version.pages))
 }
 
-fn output_of(options: Options, grid: Grid, drill: Drill, newer: [Page]) -> Text {
-  proved require is_edition_of(drill, newer)
-
+fn output_of(options: Options, version: Version) -> Text {
   claim if succeeds and options.command is :sheets(_, wanted) {
     any report.sheets(sheets, timing, halfway) returned text {
       result == text
-        and timing == drill.timing
-        and (if wanted.halfway { timing is not none and halfway == grid } else { halfway is none })
-        and performers_to_print(wanted, options.field, grid, drill, newer) returned _
-        and (any performers_to_print(_, _, _, _, _) returned performers {
+        and timing == version.drill.timing
+        and (if wanted.halfway {
+          timing is not none and halfway == version.grid
+        } else {
+          halfway is none
+        })
+        and performers_to_print(wanted, options.field, version) returned _
+        and (any performers_to_print(_, _, _) returned performers {
           sheets.map(sheet => sheet.performer) == performers
         })
-        and every sheet in sheets { sheet.lines == own_lines(sheet.performer, newer) }
+        and every sheet in sheets { sheet.lines == own_lines(sheet.performer, version.pages) }
     }
   }
 
   claim if succeeds and options.command is :reprints(_, wanted) and wanted.since is none {
     any old_edition(_, _, _) returned older {
       any report.reprints(_, listed, _, _) returned text {
-        result == text and every performer in drill.performers {
-          listed.has(performer) == is_moved(performer, older, newer)
+        result == text and every performer in version.drill.performers {
+          listed.has(performer) == is_moved(performer, older, version.pages)
         }
       }
     }
   }
 
   claim if succeeds and options.command is :reprints(_, wanted) and wanted.since is some(file) {
-    any new_edition(_, printed) returned pages {
-      is_version_in(file, grid, printed, pages)
+    any Version.new(_, _) returned printed {
+      is_version_in(file, version.grid, printed)
         and any report.revision(listed, out_of) returned text {
           result == text
-            and out_of == drill.performers.size
-            and listed.map(reprint => reprint.performer) == drill.performers.filter(performer => {
-              not marches_alike(
-                performer,
-                Version { drill: printed, pages },
-                Version { drill, pages: newer },
-              )
-            })
+            and out_of == version.drill.performers.size
+            and listed.map(reprint => reprint.performer)
+              == version.drill.performers.filter(performer => {
+                not marches_alike(performer, printed, version)
+              })
         }
     }
   }
 
   claim if succeeds and options.command is :distortion(_) {
-    any report.uneven_ranks(measured, _, pages) returned text {
-      measured == drill and pages == newer and result.ends_with(text)
+    any report.uneven_ranks(measured, _) returned text {
+      measured == version and result.ends_with(text)
     }
   }
 
   claim if succeeds and options.command is :strides(_, wanted) {
     any strides_of(sheets, timing) returned strides {
       report.long_strides(strides, wanted.limit) returned result
-        and timing == drill.timing
-        and sheets.map(sheet => sheet.performer) == drill.performers
-        and every sheet in sheets { sheet.lines == own_lines(sheet.performer, newer) }
+        and timing == version.drill.timing
+        and sheets.map(sheet => sheet.performer) == version.drill.performers
+        and every sheet in sheets { sheet.lines == own_lines(sheet.performer, version.pages) }
     }
   }
 
   level = options.field
+  drill = version.drill
   match options.command {
     :sheets(_, wanted) => {
-      performers = performers_to_print(wanted, level, grid, drill, newer)
-      sheets = sheets_of(newer, performers)
+      sheets = sheets_of(version.pages, performers_to_print(wanted, level, version))
       if wanted.halfway {
-        report.sheets(sheets, timing_for("--halfway", drill), grid)
+        report.sheets(sheets, timing_for("--halfway", drill), version.grid)
       } else {
         report.sheets(sheets, drill.timing, none)
       }
     }
-    :compare(_) => report.comparison(pairings(old_pages(level, grid, drill), newer))
-    :distortion(_) => report.distortion(grid.fraction, drill, old_pages(level, grid, drill), newer)
+    :compare(_) => report.comparison(pairings(old_pages(level, version), version.pages))
+    :distortion(_) => report.distortion(version, old_pages(level, version))
     :reprints(_, wanted) if wanted.since is some(file) => {
-      revised = Version { drill, pages: newer }
-      listed = reprints_since(file, grid, revised, drill.performers)
+      listed = reprints_since(file, version, drill.performers)
       report.revision(listed, drill.performers.size)
     }
     :reprints(_, _) => {
-      all = pairings(old_pages(level, grid, drill), newer)
+      all = pairings(old_pages(level, version), version.pages)
       listed = needing_reprints(drill.performers, all)
-      report.reprints(grid.fraction, listed, drill.performers.size, all)
+      report.reprints(version.grid.fraction, listed, drill.performers.size, all)
     }
     :strides(_, wanted) => {
       timing = timing_for("strides", drill)
-      report.long_strides(strides_of(sheets_of(newer, drill.performers), timing), wanted.limit)
+      report.long_strides(
+        strides_of(sheets_of(version.pages, drill.performers), timing),
+        wanted.limit,
+      )
     }
   }
 }
@@ -380,10 +363,10 @@ spec fn is_halfway_for(options: Options, grid: Grid, newer: [Page], halfway: [Pa
 fn run(options: Options) -> u8 {
   // What's printed is the chosen report on the new edition.
   claim if succeeds {
-    any output_of(asked, grid, drill, newer) returned output {
+    any output_of(asked, version) returned output {
       asked == options
-        and is_chosen(options, grid, drill)
-        and new_edition(grid, drill) returned newer
+        and is_chosen(options, version.grid, version.drill)
+        and new_edition(version.grid, version.drill) returned version.pages
         and io.printed() == output.bytes
     }
   }
@@ -399,9 +382,9 @@ fn run(options: Options) -> u8 {
   }
 
   // DRILL's slips are warned of even if the command then fails, and PRINTED's never are.
-  claim before output_of(_, _, drill, _) {
-    read_drill(options.command.drill()) returned drill
-      and warn_of_slips(options.command.drill(), drill.slips) returned _
+  claim before output_of(_, version) {
+    read_drill(options.command.drill()) returned version.drill
+      and warn_of_slips(options.command.drill(), version.drill.slips) returned _
   }
 
   claim before warn_of_slips(file, slips) {
@@ -440,10 +423,15 @@ fn run(options: Options) -> u8 {
     fraction: options.fraction,
   }
 
-  pages = new_edition(grid, drill)
-  output = output_of(options, grid, drill, pages)
-  halfway: List<Page> = if options.command.has_halfway() { halfway_pages(grid, pages) } else { [] }
-  has_warned = warn_of_crowds(grid.fraction, pages, halfway)
+  version = Version(grid, drill)
+  output = output_of(options, version)
+  halfway: List<Page> = if options.command.has_halfway() {
+    halfway_pages(grid, version.pages)
+  } else {
+    []
+  }
+
+  has_warned = warn_of_crowds(grid.fraction, version.pages, halfway)
   io.with_stdout(add => add(output)) catch e {
     fail Failure { exit_code: output_lost, message: "the output is incomplete: {e}" }
   }

@@ -2,7 +2,7 @@
 import unicode
 import ./comparison { Pairing }
 import ./distortion { Distortion, unevenness_on }
-import ./drill { Drill, Formation }
+import ./drill { Formation }
 import ./edition { Page }
 import ./field { Axis, ticks_per_step }
 import ./legacy { Wording }
@@ -13,6 +13,7 @@ import ./rounding { Fraction, Grid }
 import ./sheet { Sheet, SheetLine }
 import ./strides { Limit, Stride }
 import ./timing { Timing }
+import ./version { Version }
 
 // `halfway` is the grid for the halfway lines, or none to leave them out.
 pub fn sheets(all: [Sheet], timing: Timing?, halfway: Grid?) -> Text {
@@ -197,12 +198,14 @@ fn set_names(sets: [Text]) -> Text {
   if sets.is_empty() { "-" } else { sets.join(", ") }
 }
 
-pub fn distortion(fraction: Fraction, drill: Drill, older: [Page], newer: [Page]) -> Text {
-  old_measures = measures(Distortion.of(fraction, drill, older))
-  new_measures = measures(Distortion.of(fraction, drill, newer))
+// `older` is the older module's edition of the same drill.
+pub fn distortion(version: Version, older: [Page]) -> Text {
+  fraction = version.grid.fraction
+  old_measures = measures(Distortion.of(fraction, version.drill, older))
+  new_measures = measures(Distortion.of(fraction, version.drill, version.pages))
   var rows: List<List<Text>> = [["Rounded to {fraction} step", "Old", "New"]]
   for at, (title, value) in old_measures { rows.push([title, value, new_measures[at].1]) }
-  unicode.format_table(rows, [:left, :right, :right]) + uneven_ranks(drill, older, newer)
+  unicode.format_table(rows, [:left, :right, :right]) + uneven_ranks(version, older)
 }
 
 fn measures(distortion: Distortion) -> List<(Text, Text)> {
@@ -219,13 +222,11 @@ fn measures(distortion: Distortion) -> List<(Text, Text)> {
 }
 
 // Each rank that's uneven anywhere, with how much its gaps differ.
-fn uneven_ranks(drill: Drill, older: [Page], newer: [Page]) -> Text {
-  require newer.size == drill.sets.size
-
+fn uneven_ranks(version: Version, older: [Page]) -> Text {
   // The director sees every rank that's uneven on the new sheets.
-  claim every at, set in drill.sets {
+  claim every at, set in version.drill.sets {
     every rank in set.ranks {
-      if unevenness_on(newer[at], rank) > 0 {
+      if unevenness_on(version.pages[at], rank) > 0 {
         any unicode.format_table(rows, _) returned table_text {
           result == "\n{table_text}" and has_row_for(rows, set, rank)
         }
@@ -234,17 +235,22 @@ fn uneven_ranks(drill: Drill, older: [Page], newer: [Page]) -> Text {
   }
 
   var rows: List<List<Text>> = [["Set", "Uneven rank", "Drill", "Old", "New"]]
-  for at, set in drill.sets {
+  for at, set in version.drill.sets {
     invariant every done in 0..at {
-      lists_uneven(rows, drill.sets[done], drill.sets[done].ranks, newer[done])
+      lists_uneven(
+        rows,
+        version.drill.sets[done],
+        version.drill.sets[done].ranks,
+        version.pages[done],
+      )
     }
 
     for index, rank in set.ranks {
-      invariant lists_uneven(rows, set, set.ranks[..index], newer[at])
+      invariant lists_uneven(rows, set, set.ranks[..index], version.pages[at])
 
       in_drill = if rank.is_even() { 0 } else { rank.unevenness() }
       on_old = unevenness_on(older[at], rank)
-      on_new = unevenness_on(newer[at], rank)
+      on_new = unevenness_on(version.pages[at], rank)
       if in_drill > 0 or on_old > 0 or on_new > 0 {
         rows.push([set.name, rank.name, gaps_text(in_drill), gaps_text(on_old), gaps_text(on_new)])
       }

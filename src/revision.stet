@@ -1,12 +1,8 @@
 // Compares the performers' sheets with those that were printed before the drill was revised.
-import ./drill { Drill }
-import ./edition { Page, is_edition_of }
 import ./field { Point }
 import ./sheet { Sheet, SheetLine, each_set_once, is_sent, lines_are_entries, own_lines, sheets_of }
 import ./timing { Timing }
-
-// One version of the drill, and its new edition.
-pub data Version { drill: read Drill, pages: [Page] }
+import ./version { Version }
 
 // What a line of a sheet tells its performer, whatever its words. `from` is the set on the line
 // above, and `counts` is none where the sheet has "-" or no counts at all.
@@ -75,8 +71,6 @@ pub spec fn marches_alike(performer: Text, printed: Version, revised: Version) -
 
 // Returns one for each of the performers whose printed sheet has to be replaced.
 pub fn reprints_between(printed: Version, revised: Version, performers: [Text]) -> List<Reprint> {
-  proved require is_edition_of(printed.drill, printed.pages)
-
   claim result.map(reprint => reprint.performer)
     == performers.filter(performer => not marches_alike(performer, printed, revised))
 
@@ -89,7 +83,7 @@ pub fn reprints_between(printed: Version, revised: Version, performers: [Text]) 
     reprint = Reprint(performer, printed_arrivals, revised_arrivals)
     is_current = reprint.changed.is_empty() and reprint.dropped.is_empty()
     prove is_current == marches_alike(performer, printed, revised) by {
-      each_set_once(printed.drill, printed.pages, performer)
+      each_set_once(printed, performer)
       kept_exactly_when_alike(performer, printed, revised, printed_arrivals, revised_arrivals)
     }
 
@@ -168,7 +162,5 @@ pub proof fn nobody_is_misled(
 
 // A drill that's compared with itself lists nobody.
 pub proof fn unchanged_drill_needs_no_reprints(version: Version, performers: [Text]) {
-  require is_edition_of(version.drill, version.pages)
-
   claim reprints_between(version, version, performers).is_empty()
 }

@@ -1,19 +1,12 @@
 import ./drill { Drill }
-import ./edition { new_edition }
 import ./helpers { grid_of }
 
 // Each reprint as "performer changed dropped", when rounding to whole steps.
 fn listed(columns: Str, printed_rows: Str, revised_rows: Str) -> List<Text> {
   grid = grid_of(:college, 1)
-  printed = Drill.read("set,performer,x,y{columns}\n{printed_rows}")
-  revised = Drill.read("set,performer,x,y{columns}\n{revised_rows}")
-  (printed_pages, revised_pages) = (new_edition(grid, printed), new_edition(grid, revised))
-  reprints = reprints_between(
-    Version { drill: printed, pages: printed_pages },
-    Version { drill: revised, pages: revised_pages },
-    revised.performers,
-  )
-
+  printed = Version(grid, Drill.read("set,performer,x,y{columns}\n{printed_rows}"))
+  revised = Version(grid, Drill.read("set,performer,x,y{columns}\n{revised_rows}"))
+  reprints = reprints_between(printed, revised, revised.drill.performers)
   reprints.map(one => "{one.performer} ({one.changed.join(" ")}) ({one.dropped.join(" ")})")
 }
 

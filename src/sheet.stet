@@ -1,8 +1,9 @@
 // Deals an edition's directions out to the performers.
-import ./drill { Drill, Formation }
-import ./edition { Entry, Page, is_edition_of }
+import ./drill { Formation }
+import ./edition { Entry, Page }
 import ./field { Point }
 import ./legacy { Wording }
+import ./version { Version }
 
 // `set_index` is the set's place in the show, and `spot` is where the words lead.
 pub data SheetLine { set: Text, set_index: Size, wording: Wording, spot: Point }
@@ -62,27 +63,26 @@ spec fn sets_with(performer: Text, sets: [Formation]) -> [Text] {
 }
 
 // A sheet has one line for each set that its performer is in, and none for any other.
-pub proof fn one_line_for_each_set(drill: Drill, pages: [Page], performer: Text) {
-  require is_edition_of(drill, pages)
+pub proof fn one_line_for_each_set(version: Version, performer: Text) {
+  claim own_lines(performer, version.pages).map(line => line.set)
+    == sets_with(performer, version.drill.sets)
 
-  claim own_lines(performer, pages).map(line => line.set) == sets_with(performer, drill.sets)
-
-  one_line_for_first_sets(drill, pages, performer, pages.size)
+  one_line_for_first_sets(version, performer, version.pages.size)
 }
 
-proof fn one_line_for_first_sets(drill: Drill, pages: [Page], performer: Text, count: Int) {
-  require is_edition_of(drill, pages), 0 <= count <= pages.size
+proof fn one_line_for_first_sets(version: Version, performer: Text, count: Int) {
+  require 0 <= count <= version.pages.size
 
-  claim own_lines(performer, pages[..count]).map(line => line.set)
-    == sets_with(performer, drill.sets[..count])
+  claim own_lines(performer, version.pages[..count]).map(line => line.set)
+    == sets_with(performer, version.drill.sets[..count])
 
   if count > 0 {
     at = count - 1
-    one_line_for_first_sets(drill, pages, performer, at)
-    one_line_for_a_set(drill.sets[at], at, pages[at].entries, performer)
-    prove sets_with(performer, drill.sets[..count])
-      == sets_with(performer, drill.sets[..at])
-        + if is_in(performer, drill.sets[at]) { [drill.sets[at].name] } else { [] }
+    one_line_for_first_sets(version, performer, at)
+    one_line_for_a_set(version.drill.sets[at], at, version.pages[at].entries, performer)
+    prove sets_with(performer, version.drill.sets[..count])
+      == sets_with(performer, version.drill.sets[..at])
+        + if is_in(performer, version.drill.sets[at]) { [version.drill.sets[at].name] } else { [] }
   }
 }
 
@@ -94,12 +94,10 @@ proof fn one_line_for_a_set(set: Formation, at: Size, entries: [Entry], performe
     == if is_in(performer, set) { [set.name] } else { [] }
 }
 
-pub proof fn each_set_once(drill: Drill, pages: [Page], performer: Text) {
-  require is_edition_of(drill, pages)
+pub proof fn each_set_once(version: Version, performer: Text) {
+  claim own_lines(performer, version.pages).all_distinct(line => line.set)
 
-  claim own_lines(performer, pages).all_distinct(line => line.set)
-
-  one_line_for_each_set(drill, pages, performer)
+  one_line_for_each_set(version, performer)
 }
 
 pub spec fn is_sent(performer: Text, pages: [Page], set: Text, spot: Point) -> Bool {
