@@ -13,7 +13,7 @@ import ./halfway { halfway_pages }
 import ./legacy { Legacy, Level }
 import ./names { tidy }
 import ./old_edition { old_edition }
-import ./report
+import ./report { SheetLayout }
 import ./revision { Reprint, marches_alike, reprints_between }
 import ./rounding { Fraction, Grid }
 import ./sheet { own_lines, sheets_of }
@@ -46,13 +46,13 @@ fn Command.drill(self) -> cli.File {
   }
 }
 
-fn Command.has_halfway(self) -> Bool { self is :sheets(_, wanted) and wanted.halfway }
+fn Command.wants_halfway(self) -> Bool { self is :sheets(_, wanted) and wanted.wants_halfway }
 
 data Sheets {
   performer: List<Text>,  // print only this performer's
   reprints: Bool,         // print only those that replace an old sheet
   since: cli.File?,       // print only those that differ from this drill's
-  halfway: Bool,          // add the direction for the middle of each move
+  wants_halfway: Bool,    // add the direction for the middle of each move
 }
 
 data Reprints {
@@ -67,7 +67,10 @@ Options is cli.Cli {
   field as "--field", fraction as "--fraction PART", command as "COMMAND"
 }
 
-Sheets is cli.Cli { performer as "--performer NAME", since as "--since PRINTED" }
+Sheets is cli.Cli {
+  performer as "--performer NAME", since as "--since PRINTED", wants_halfway as "--halfway"
+}
+
 Reprints is cli.Cli { since as "--since PRINTED" }
 Strides is cli.Cli { limit as "--limit N" }
 
@@ -191,16 +194,29 @@ fn performers_to_print(wanted: Sheets, level: Level, version: Version) -> List<T
   needing_reprints(chosen, pairings(old_pages(level, version), version.pages))
 }
 
+// Sheets have the drill's counts if it has any, and halfway lines exactly when they're asked for.
+spec fn is_layout_for(wanted: Sheets, version: Version, layout: SheetLayout) -> Bool {
+  match layout {
+    :plain => version.drill.timing is none and not wanted.wants_halfway
+    :counted(timing, :left_out) => version.drill.timing == timing and not wanted.wants_halfway
+    :counted(timing, :shown_on(grid)) =>
+      version.drill.timing == timing and wanted.wants_halfway and grid == version.grid
+  }
+}
+
+fn layout_for(wanted: Sheets, version: Version) -> SheetLayout {
+  if wanted.wants_halfway {
+    return :counted(timing_for("--halfway", version.drill), :shown_on(version.grid))
+  }
+
+  if version.drill.timing is some(timing) { :counted(timing, :left_out) } else { :plain }
+}
+
 fn output_of(options: Options, version: Version) -> Text {
   claim if succeeds and options.command is :sheets(_, wanted) {
-    any report.sheets(sheets, timing, halfway) returned text {
+    any report.sheets(sheets, layout) returned text {
       result == text
-        and timing == version.drill.timing
-        and (if wanted.halfway {
-          timing is not none and halfway == version.grid
-        } else {
-          halfway is none
-        })
+        and is_layout_for(wanted, version, layout)
         and performers_to_print(wanted, options.field, version) returned _
         and (any performers_to_print(_, _, _) returned performers {
           sheets.map(sheet => sheet.performer) == performers
@@ -253,11 +269,7 @@ fn output_of(options: Options, version: Version) -> Text {
   match options.command {
     :sheets(_, wanted) => {
       sheets = sheets_of(version.pages, performers_to_print(wanted, level, version))
-      if wanted.halfway {
-        report.sheets(sheets, timing_for("--halfway", drill), version.grid)
-      } else {
-        report.sheets(sheets, drill.timing, none)
-      }
+      report.sheets(sheets, layout_for(wanted, version))
     }
     :compare(_) => report.comparison(pairings(old_pages(level, version), version.pages))
     :distortion(_) => report.distortion(version, old_pages(level, version))
@@ -351,7 +363,7 @@ spec fn is_chosen(options: Options, grid: Grid, drill: Drill) -> Bool {
 }
 
 spec fn is_halfway_for(options: Options, grid: Grid, newer: [Page], halfway: [Page]) -> Bool {
-  if options.command is :sheets(_, wanted) and wanted.halfway {
+  if options.command is :sheets(_, wanted) and wanted.wants_halfway {
     any halfway_pages(used, pages) returned made {
       used == grid and pages == newer and halfway == made
     }
@@ -425,7 +437,7 @@ fn run(options: Options) -> u8 {
 
   version = Version(grid, drill)
   output = output_of(options, version)
-  halfway: List<Page> = if options.command.has_halfway() {
+  halfway: List<Page> = if options.command.wants_halfway() {
     halfway_pages(grid, version.pages)
   } else {
     []

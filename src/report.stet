@@ -6,20 +6,22 @@ import ./drill { Formation }
 import ./edition { Page }
 import ./field { Axis, ticks_per_step }
 import ./legacy { Wording }
-import ./move { Move, are_moves_of, moves_of }
+import ./move { HalfwayLines, Move, are_moves_of, moves_of }
 import ./rank as ranks { Rank }
 import ./revision { Reprint }
-import ./rounding { Fraction, Grid }
+import ./rounding { Fraction }
 import ./sheet { Sheet, SheetLine }
 import ./strides { Limit, Stride }
 import ./timing { Timing }
 import ./version { Version }
 
-// `halfway` is the grid for the halfway lines, or none to leave them out.
-pub fn sheets(all: [Sheet], timing: Timing?, halfway: Grid?) -> Text {
-  texts = all.map(sheet => match timing {
-    none => sheet_text(sheet)
-    some(known) => counted_sheet_text(sheet, known, halfway)
+// Only sheets with counts show moves, so only they can have halfway lines.
+pub type SheetLayout = plain | counted(Timing, HalfwayLines)
+
+pub fn sheets(all: [Sheet], layout: SheetLayout) -> Text {
+  texts = all.map(sheet => match layout {
+    :plain => sheet_text(sheet)
+    :counted(timing, halfway_lines) => counted_sheet_text(sheet, timing, halfway_lines)
   })
 
   texts.join("\n")
@@ -42,28 +44,30 @@ fn sheet_text(sheet: Sheet) -> Text {
   "Performer {sheet.performer}\n{unicode.format_table(rows, [])}"
 }
 
-fn counted_sheet_text(sheet: Sheet, timing: Timing, halfway: Grid?) -> Text {
+fn counted_sheet_text(sheet: Sheet, timing: Timing, halfway_lines: HalfwayLines) -> Text {
   claim any unicode.format_table(rows, _) returned table_text {
     result == "Performer {sheet.performer}\n{table_text}" and any moves_of(_, _, _) returned moves {
-      are_moves_of(sheet, timing, halfway, moves) and shows_moves(rows, sheet.lines, moves)
+      are_moves_of(sheet, timing, halfway_lines, moves) and shows_moves(rows, sheet.lines, moves)
     }
   }
 
-  moves = moves_of(sheet, timing, halfway)
+  moves = moves_of(sheet, timing, halfway_lines)
   var rows: List<List<Text>> = [["Set", "Counts", "Side to side", "Front to back", "Step size"]]
   first = sheet.lines[0]
   rows.push([first.set, "-", first.wording.across, first.wording.deep, "-"])
   for at, move in moves {
     invariant shows_moves(rows, sheet.lines, moves[..at])
 
-    if move.halfway is some(wording) { rows.push(halfway_row(move, wording)) }
+    if move.halfway_wording is some(wording) { rows.push(halfway_row(move, wording)) }
     rows.push(move_row(move, sheet.lines[at + 1]))
   }
 
   "Performer {sheet.performer}\n{unicode.format_table(rows, [])}"
 }
 
-spec fn halfway_count(moves: [Move]) -> Int { moves.count(move => move.halfway is not none) }
+spec fn halfway_count(moves: [Move]) -> Int {
+  moves.count(move => move.halfway_wording is not none)
+}
 
 // After the headings and the first line, each move has its row, with any halfway row just above it.
 spec fn shows_moves(rows: [List<Text>], lines: [SheetLine], moves: [Move]) -> Bool {
@@ -73,7 +77,9 @@ spec fn shows_moves(rows: [List<Text>], lines: [SheetLine], moves: [Move]) -> Bo
     and every at, move in moves {
       own = 2 + at + halfway_count(moves[..at + 1])
       rows.get(own) == move_row(move, lines[at + 1])
-        and if move.halfway is some(wording) { rows.get(own - 1) == halfway_row(move, wording) }
+        and if move.halfway_wording is some(wording) {
+          rows.get(own - 1) == halfway_row(move, wording)
+        }
     }
 }
 

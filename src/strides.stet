@@ -19,7 +19,7 @@ pub fn Stride.is_too_long(self, limit: Limit) -> Bool {
 // Returns every move but the holds, by set and then in the order of the sheets.
 pub fn strides_of(sheets: [Sheet], timing: Timing) -> List<Stride> {
   claim every sheet in sheets {
-    every at, move in moves_of(sheet, timing, none) {
+    every at, move in moves_of(sheet, timing, :left_out) {
       to = sheet.lines[at + 1]
       move.step_size is :hold or result.has(Stride {
         set: to.set,
@@ -32,7 +32,7 @@ pub fn strides_of(sheets: [Sheet], timing: Timing) -> List<Stride> {
 
   var strides = List<Stride>()
   for sheet in sheets {
-    for at, move in moves_of(sheet, timing, none) {
+    for at, move in moves_of(sheet, timing, :left_out) {
       if move.step_size is :hold { continue }
       to = sheet.lines[at + 1]
       strides.push(Stride {
