@@ -69,22 +69,9 @@ spec fn is_halfway_page(grid: Grid, before: Page, after: Page, page: Page) -> Bo
     }
 }
 
-spec fn are_halfway_pages(grid: Grid, pages: [Page], halfway: [Page]) -> Bool {
-  halfway.size == max(pages.size - 1, 0)
-    and every at, page in halfway { is_halfway_page(grid, pages[at], pages[at + 1], page) }
-}
-
-// Returns where everyone is halfway to each set but the first.
-pub fn halfway_pages(grid: Grid, pages: [Page]) -> List<Page> {
-  proved require every page in pages { page.entries.all_distinct(entry => entry.marcher.performer) }
-
-  claim are_halfway_pages(grid, pages, result)
-
-  List.filled_by(max(pages.size - 1, 0), at => halfway_page(grid, pages[at], pages[at + 1]))
-}
-
-// This has everyone who's in both sets, in the order of the later one.
-fn halfway_page(grid: Grid, before: Page, after: Page) -> Page {
+// Returns where everyone is halfway between two sets in a row. It has those who are in both, in the
+// order of the later one.
+pub fn halfway_page(grid: Grid, before: Page, after: Page) -> Page {
   proved require before.entries.all_distinct(entry => entry.marcher.performer)
   proved require after.entries.all_distinct(entry => entry.marcher.performer)
 

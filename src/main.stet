@@ -9,7 +9,7 @@ import ./crowding { crowds, is_crowded }
 import ./drill { Drill }
 import ./edition { Page, new_edition }
 import ./field { Field }
-import ./halfway { halfway_pages }
+import ./halfway { halfway_page }
 import ./legacy { Legacy, Level }
 import ./names { tidy }
 import ./old_edition { old_edition }
@@ -292,36 +292,32 @@ fn output_of(options: Options, version: Version) -> Text {
   }
 }
 
-// Returns whether there were any. `halfway` is empty, or has a page for each set but the first.
-fn warn_of_crowds(fraction: Fraction, pages: [Page], halfway: [Page]) -> Bool {
-  require halfway.is_empty() or halfway.size == pages.size - 1
-
-  claim result == (has_crowd(fraction, pages) or has_crowd(fraction, halfway))
-  claim every page in pages {
-    every crowd in crowds(fraction, page) { io.print_error(warning("in", page.set, crowd)) called }
-  }
-
-  claim every page in halfway {
-    every crowd in crowds(fraction, page) {
-      io.print_error(warning("halfway to", page.set, crowd)) called
+// Returns whether there were any.
+fn warn_of_crowds(version: Version, wants_halfway: Bool) -> Bool {
+  claim result == has_crowd(version, wants_halfway)
+  claim every page in version.pages { has_warned_of(version.grid.fraction, "in", page) }
+  claim if wants_halfway {
+    every at in 1..version.pages.size {
+      has_warned_of(
+        version.grid.fraction,
+        "halfway to",
+        halfway_page(version.grid, version.pages[at - 1], version.pages[at]),
+      )
     }
   }
 
+  fraction = version.grid.fraction
   var has_warned = false
-  for at, page in pages {
-    invariant has_warned
-      == ((any done in 0..at { is_crowded(fraction, pages[done]) })
-        or any done in 0..min(at - 1, halfway.size) { is_crowded(fraction, halfway[done]) })
+  for at, page in version.pages {
+    invariant has_warned == any done in 0..at { has_crowd_at(version, wants_halfway, done) }
 
-    // Without this, the proof that every halfway warning is printed isn't always found.
-    invariant every done in 0..min(at - 1, halfway.size) {
-      every crowd in crowds(fraction, halfway[done]) {
-        io.print_error(warning("halfway to", halfway[done].set, crowd)) called
-      }
-    }
-
-    if halfway.get(at - 1) is some(on_the_way)
-        and warn_of_page(fraction, "halfway to", on_the_way) {
+    if wants_halfway
+        and at > 0
+        and warn_of_page(
+          fraction,
+          "halfway to",
+          halfway_page(version.grid, version.pages[at - 1], version.pages[at]),
+        ) {
       has_warned = true
     }
 
@@ -331,16 +327,29 @@ fn warn_of_crowds(fraction: Fraction, pages: [Page], halfway: [Page]) -> Bool {
   has_warned
 }
 
-spec fn has_crowd(fraction: Fraction, pages: [Page]) -> Bool {
-  any page in pages { is_crowded(fraction, page) }
+spec fn has_crowd(version: Version, wants_halfway: Bool) -> Bool {
+  any at in 0..version.pages.size { has_crowd_at(version, wants_halfway, at) }
+}
+
+// Two marchers are on one spot in set `at`, or halfway to it if that's wanted.
+spec fn has_crowd_at(version: Version, wants_halfway: Bool, at: Int) -> Bool {
+  is_crowded(version.grid.fraction, version.pages[at])
+    or (wants_halfway
+      and at > 0
+      and is_crowded(
+        version.grid.fraction,
+        halfway_page(version.grid, version.pages[at - 1], version.pages[at]),
+      ))
+}
+
+spec fn has_warned_of(fraction: Fraction, when: Str, page: Page) -> Bool {
+  every crowd in crowds(fraction, page) { io.print_error(warning(when, page.set, crowd)) called }
 }
 
 // Returns whether there were any.
 fn warn_of_page(fraction: Fraction, when: Str, page: Page) -> Bool {
   claim result == is_crowded(fraction, page)
-  claim every crowd in crowds(fraction, page) {
-    io.print_error(warning(when, page.set, crowd)) called
-  }
+  claim has_warned_of(fraction, when, page)
 
   found = crowds(fraction, page)
   for crowd in found { io.print_error(warning(when, page.set, crowd)) }
@@ -360,16 +369,6 @@ spec fn is_chosen_grid(options: Options, grid: Grid) -> Bool {
 
 spec fn is_chosen(options: Options, grid: Grid, drill: Drill) -> Bool {
   is_chosen_grid(options, grid) and read_drill(options.command.drill()) returned drill
-}
-
-spec fn is_halfway_for(options: Options, grid: Grid, newer: [Page], halfway: [Page]) -> Bool {
-  if options.command is :sheets(_, wanted) and wanted.wants_halfway {
-    any halfway_pages(used, pages) returned made {
-      used == grid and pages == newer and halfway == made
-    }
-  } else {
-    halfway.is_empty()
-  }
 }
 
 fn run(options: Options) -> u8 {
@@ -405,26 +404,19 @@ fn run(options: Options) -> u8 {
       and any read_drill(source) returned drill { source == file and slips == drill.slips }
   }
 
-  // The warnings go first, since a reader that closes the output early ends the program.
-  claim before io.with_stdout(_) {
-    any new_edition(grid, drill) returned newer {
-      is_chosen(options, grid, drill) and any warn_of_crowds(fraction, pages, halfway) returned _ {
-        fraction == options.fraction
-          and pages == newer
-          and is_halfway_for(options, grid, newer, halfway)
-      }
-    }
+  // Crowds are looked for in DRILL alone, and halfway exactly when that's asked for.
+  claim before warn_of_crowds(version, wants_halfway) {
+    is_chosen(options, version.grid, version.drill)
+      and new_edition(version.grid, version.drill) returned version.pages
+      and wants_halfway == (options.command is :sheets(_, wanted) and wanted.wants_halfway)
   }
 
+  // The warnings go first, since a reader that closes the output early ends the program.
+  claim before io.with_stdout(_) { warn_of_crowds returned _ }
+
   claim if succeeds {
-    any new_edition(grid, drill) returned newer {
-      is_chosen(options, grid, drill) and any warn_of_crowds(fraction, pages, halfway) returned _ {
-        fraction == options.fraction
-          and pages == newer
-          and is_halfway_for(options, grid, newer, halfway)
-          and result
-            == if has_crowd(fraction, newer) or has_crowd(fraction, halfway) { 1 } else { 0 }
-      }
+    any warn_of_crowds(version, wants_halfway) returned _ {
+      result == if has_crowd(version, wants_halfway) { 1 } else { 0 }
     }
   }
 
@@ -437,13 +429,7 @@ fn run(options: Options) -> u8 {
 
   version = Version(grid, drill)
   output = output_of(options, version)
-  halfway: List<Page> = if options.command.wants_halfway() {
-    halfway_pages(grid, version.pages)
-  } else {
-    []
-  }
-
-  has_warned = warn_of_crowds(grid.fraction, version.pages, halfway)
+  has_warned = warn_of_crowds(version, options.command.wants_halfway())
   io.with_stdout(add => add(output)) catch e {
     fail Failure { exit_code: output_lost, message: "the output is incomplete: {e}" }
   }
