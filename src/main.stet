@@ -8,89 +8,24 @@ import ./comparison { is_moved, needing_reprints, pairings }
 import ./crowding { crowds, is_crowded }
 import ./drill { Drill }
 import ./edition { Page, new_edition }
+import ./failure { Failure }
 import ./field { Field }
 import ./halfway { halfway_page }
+import ./inputs { is_version_in, old_pages, read_drill }
 import ./legacy { Legacy, Level }
 import ./names { tidy }
 import ./old_edition { old_edition }
+import ./options { Options, Sheets }
 import ./report { SheetLayout }
 import ./revision { Reprint, marches_alike, reprints_between }
 import ./rounding { Fraction, Grid }
 import ./sheet { own_lines, sheets_of }
 import ./slips { Slip }
-import ./strides { Limit, strides_of }
+import ./strides { strides_of }
 import ./timing { Timing }
 import ./version { Version }
 
-// Writes marchers' coordinate sheets, and checks them against the older module's.
-data Options {
-  field: Level = :high_school,                   // which hash marks the field has
-  fraction: Fraction = Fraction { size: 0.25 },  // the part of a step to round to
-  command: Command,
-}
-
-type Command =
-  | sheets(drill: cli.File, Sheets)      // print the new sheets
-  | compare(drill: cli.File)             // show where the old and the new sheets differ
-  | distortion(drill: cli.File)          // measure how far both stray from the drill
-  | reprints(drill: cli.File, Reprints)  // list who needs a new sheet
-  | strides(drill: cli.File, Strides)    // list the moves whose steps are too long
-
-fn Command.drill(self) -> cli.File {
-  match self {
-    :sheets(file, _)
-      | :compare(file)
-      | :distortion(file)
-      | :reprints(file, _)
-      | :strides(file, _) => file
-  }
-}
-
-fn Command.wants_halfway(self) -> Bool { self is :sheets(_, wanted) and wanted.wants_halfway }
-
-data Sheets {
-  performer: List<Text>,  // print only this performer's
-  reprints: Bool,         // print only those that replace an old sheet
-  since: cli.File?,       // print only those that differ from this drill's
-  wants_halfway: Bool,    // add the direction for the middle of each move
-}
-
-data Reprints {
-  since: cli.File?,  // compare with the sheets from this drill, and not the older module's
-}
-
-data Strides {
-  limit: Limit = 5,  // list the moves that take fewer steps than this to five yards
-}
-
-Options is cli.Cli {
-  field as "--field", fraction as "--fraction PART", command as "COMMAND"
-}
-
-Sheets is cli.Cli {
-  performer as "--performer NAME", since as "--since PRINTED", wants_halfway as "--halfway"
-}
-
-Reprints is cli.Cli { since as "--since PRINTED" }
-Strides is cli.Cli { limit as "--limit N" }
-
-type Failure { exit_code: u8, message: Text }
-  claim @exit_code > 1
-
 const crowded: u8 = 1
-const bad_input: u8 = 2
-const output_lost: u8 = 3
-const unreadable: u8 = 4
-
-fn read_drill(file: cli.File) -> Drill {
-  text = io.read_text(file.path()) catch e {
-    fail Failure { exit_code: bad_input, message: e.unquoted() }
-  }
-
-  Drill.read(text) catch e {
-    fail Failure { exit_code: bad_input, message: "{file}: {e}" }
-  }
-}
 
 fn warn_of_slips(file: cli.File, slips: [Slip]) {
   claim every slip in slips { io.print_error(slip_warning(file, slip)) called }
@@ -103,8 +38,7 @@ fn slip_warning(file: cli.File, slip: Slip) -> Text {
 }
 
 fn timing_for(needed_by: Str, drill: Drill) -> Timing {
-  drill.timing
-    else fail Failure { exit_code: bad_input, message: "{needed_by} needs a drill with counts" }
+  drill.timing else fail Failure.bad_input("{needed_by} needs a drill with counts")
 }
 
 spec fn is_asked_for(performer: Text, drill: Drill, names: [Text]) -> Bool {
@@ -115,24 +49,10 @@ spec fn is_asked_for(performer: Text, drill: Drill, names: [Text]) -> Bool {
 fn chosen_performers(drill: Drill, typed: [Text]) -> List<Text> {
   names = typed.map(name => tidy(name))
   if names.first_where(name => not drill.performers.has(name)) is some(unknown) {
-    fail Failure { exit_code: bad_input, message: "the drill has no performer {unknown}" }
+    fail Failure.bad_input("the drill has no performer {unknown}")
   }
 
   drill.performers.filter(performer => names.is_empty() or names.has(performer))
-}
-
-fn old_pages(level: Level, version: Version) -> List<Page> {
-  old_edition(level, version.grid, version.drill) catch e {
-    words = "{e.wording.across}; {e.wording.deep}"
-    fail Failure { exit_code: unreadable, message: "can't read the older module's words: {words}" }
-  }
-}
-
-// The version has the drill that was read from `file`, and its new edition on this grid.
-spec fn is_version_in(file: cli.File, grid: Grid, version: Version) -> Bool {
-  version.grid == grid
-    and read_drill(file) returned version.drill
-    and new_edition(grid, version.drill) returned version.pages
 }
 
 // `file` has the drill that the band's sheets were printed from.
@@ -431,7 +351,7 @@ fn run(options: Options) -> u8 {
   output = output_of(options, version)
   has_warned = warn_of_crowds(version, options.command.wants_halfway())
   io.with_stdout(add => add(output)) catch e {
-    fail Failure { exit_code: output_lost, message: "the output is incomplete: {e}" }
+    fail Failure.output_lost("the output is incomplete: {e}")
   }
 
   if has_warned { crowded } else { 0 }
