@@ -5,12 +5,10 @@ import cli
 import io
 import system
 import ./comparison { is_moved, needing_reprints, pairings }
-import ./crowding { crowds, is_crowded }
 import ./drill { Drill }
-import ./edition { Page, new_edition }
+import ./edition { new_edition }
 import ./failure { Failure }
 import ./field { Field }
-import ./halfway { halfway_page }
 import ./inputs { is_version_in, old_pages, read_drill }
 import ./legacy { Legacy, Level }
 import ./names { tidy }
@@ -18,24 +16,14 @@ import ./old_edition { old_edition }
 import ./options { Options, Sheets }
 import ./report { SheetLayout }
 import ./revision { Reprint, marches_alike, reprints_between }
-import ./rounding { Fraction, Grid }
+import ./rounding { Grid }
 import ./sheet { own_lines, sheets_of }
-import ./slips { Slip }
 import ./strides { strides_of }
 import ./timing { Timing }
 import ./version { Version }
+import ./warnings { has_crowd, warn_of_crowds, warn_of_slips }
 
 const crowded: u8 = 1
-
-fn warn_of_slips(file: cli.File, slips: [Slip]) {
-  claim every slip in slips { io.print_error(slip_warning(file, slip)) called }
-
-  for slip in slips { io.print_error(slip_warning(file, slip)) }
-}
-
-fn slip_warning(file: cli.File, slip: Slip) -> Text {
-  "coords: {system.unquoted_line("{file}")}: {slip}"
-}
 
 fn timing_for(needed_by: Str, drill: Drill) -> Timing {
   drill.timing else fail Failure.bad_input("{needed_by} needs a drill with counts")
@@ -210,74 +198,6 @@ fn output_of(options: Options, version: Version) -> Text {
       )
     }
   }
-}
-
-// Returns whether there were any.
-fn warn_of_crowds(version: Version, wants_halfway: Bool) -> Bool {
-  claim result == has_crowd(version, wants_halfway)
-  claim every page in version.pages { has_warned_of(version.grid.fraction, "in", page) }
-  claim if wants_halfway {
-    every at in 1..version.pages.size {
-      has_warned_of(
-        version.grid.fraction,
-        "halfway to",
-        halfway_page(version.grid, version.pages[at - 1], version.pages[at]),
-      )
-    }
-  }
-
-  fraction = version.grid.fraction
-  var has_warned = false
-  for at, page in version.pages {
-    invariant has_warned == any done in 0..at { has_crowd_at(version, wants_halfway, done) }
-
-    if wants_halfway
-        and at > 0
-        and warn_of_page(
-          fraction,
-          "halfway to",
-          halfway_page(version.grid, version.pages[at - 1], version.pages[at]),
-        ) {
-      has_warned = true
-    }
-
-    if warn_of_page(fraction, "in", page) { has_warned = true }
-  }
-
-  has_warned
-}
-
-spec fn has_crowd(version: Version, wants_halfway: Bool) -> Bool {
-  any at in 0..version.pages.size { has_crowd_at(version, wants_halfway, at) }
-}
-
-// Two marchers are on one spot in set `at`, or halfway to it if that's wanted.
-spec fn has_crowd_at(version: Version, wants_halfway: Bool, at: Int) -> Bool {
-  is_crowded(version.grid.fraction, version.pages[at])
-    or (wants_halfway
-      and at > 0
-      and is_crowded(
-        version.grid.fraction,
-        halfway_page(version.grid, version.pages[at - 1], version.pages[at]),
-      ))
-}
-
-spec fn has_warned_of(fraction: Fraction, when: Str, page: Page) -> Bool {
-  every crowd in crowds(fraction, page) { io.print_error(warning(when, page.set, crowd)) called }
-}
-
-// Returns whether there were any.
-fn warn_of_page(fraction: Fraction, when: Str, page: Page) -> Bool {
-  claim result == is_crowded(fraction, page)
-  claim has_warned_of(fraction, when, page)
-
-  found = crowds(fraction, page)
-  for crowd in found { io.print_error(warning(when, page.set, crowd)) }
-  not found.is_empty()
-}
-
-fn warning(when: Str, set: Str, crowd: [Text]) -> Text {
-  "coords: on one spot {when} set {set}: {crowd.join(", ")}"
 }
 
 spec fn is_chosen_grid(options: Options, grid: Grid) -> Bool {
