@@ -4,18 +4,18 @@
 import cli
 import io
 import system
-import ./comparison { is_moved, needing_reprints, pairings }
+import ./comparison { pairings }
 import ./drill { Drill }
 import ./edition { new_edition }
 import ./failure { Failure }
 import ./field { Field }
-import ./inputs { is_version_in, old_pages, read_drill }
+import ./inputs { old_pages, read_drill }
 import ./legacy { Legacy, Level }
 import ./names { tidy }
 import ./old_edition { old_edition }
 import ./options { Options, Sheets }
 import ./report { SheetLayout }
-import ./revision { Reprint, marches_alike, reprints_between }
+import ./reprint_list { are_out_of_date, reprint_list }
 import ./rounding { Grid }
 import ./sheet { own_lines, sheets_of }
 import ./strides { strides_of }
@@ -29,12 +29,16 @@ fn timing_for(needed_by: Str, drill: Drill) -> Timing {
   drill.timing else fail Failure.bad_input("{needed_by} needs a drill with counts")
 }
 
-spec fn is_asked_for(performer: Text, drill: Drill, names: [Text]) -> Bool {
-  drill.performers.has(performer)
-    and (names.is_empty() or any name in names { tidy(name) == performer })
+// Those whom --performer names, or everyone if it isn't given.
+spec fn asked_for(drill: Drill, names: [Text]) -> [Text] {
+  drill.performers.filter(
+    performer => names.is_empty() or any name in names { tidy(name) == performer }
+  )
 }
 
 fn chosen_performers(drill: Drill, typed: [Text]) -> List<Text> {
+  claim if succeeds { result == asked_for(drill, typed) }
+
   names = typed.map(name => tidy(name))
   if names.first_where(name => not drill.performers.has(name)) is some(unknown) {
     fail Failure.bad_input("the drill has no performer {unknown}")
@@ -43,63 +47,23 @@ fn chosen_performers(drill: Drill, typed: [Text]) -> List<Text> {
   drill.performers.filter(performer => names.is_empty() or names.has(performer))
 }
 
-// `file` has the drill that the band's sheets were printed from.
-fn reprints_since(file: cli.File, revised: Version, performers: [Text]) -> List<Reprint> {
-  claim if succeeds {
-    any Version.new(_, _) returned printed {
-      is_version_in(file, revised.grid, printed)
-        and result.map(reprint => reprint.performer)
-          == performers.filter(performer => not marches_alike(performer, printed, revised))
-    }
-  }
-
-  reprints_between(Version(revised.grid, read_drill(file)), revised, performers)
-}
-
 // Whose sheets the `sheets` command prints.
 fn performers_to_print(wanted: Sheets, level: Level, version: Version) -> List<Text> {
   claim if succeeds { result.all_distinct(performer => performer) }
-  claim if succeeds and wanted.since is none and not wanted.reprints {
-    every performer: Text {
-      result.has(performer) == is_asked_for(performer, version.drill, wanted.performer)
-    }
-  }
-
-  claim if succeeds and wanted.since is none and wanted.reprints {
-    any old_edition(_, _, _) returned older {
-      every performer: Text {
-        result.has(performer)
-          == (is_asked_for(performer, version.drill, wanted.performer)
-            and is_moved(performer, older, version.pages))
-      }
-    }
-  }
-
-  claim if succeeds and wanted.since is some(file) {
-    any Version.new(_, _) returned printed {
-      is_version_in(file, version.grid, printed) and every performer: Text {
-        result.has(performer)
-          == (is_asked_for(performer, version.drill, wanted.performer)
-            and not marches_alike(performer, printed, version))
-      }
+  claim if succeeds {
+    asked = asked_for(version.drill, wanted.performer)
+    if wanted.reprints or wanted.since is not none {
+      are_out_of_date(result, asked, wanted.since, version)
+    } else {
+      result == asked
     }
   }
 
   chosen = chosen_performers(version.drill, wanted.performer)
 
-  // Without these steps, the proofs about whose sheets are printed take a long search.
-  prove chosen.all_distinct(performer => performer)
-  prove every performer: Text {
-    chosen.has(performer) == is_asked_for(performer, version.drill, wanted.performer)
-  }
-
-  if wanted.since is some(file) {
-    return reprints_since(file, version, chosen).map(reprint => reprint.performer)
-  }
-
-  // A full run of sheets has no use for the old directions.
-  if not wanted.reprints { return chosen }
-  needing_reprints(chosen, pairings(old_pages(level, version), version.pages))
+  // A full run of sheets has no use for the old ones.
+  if wanted.since is none and not wanted.reprints { return chosen }
+  reprint_list(chosen, wanted.since, level, version).performers()
 }
 
 // Sheets have the drill's counts if it has any, and halfway lines exactly when they're asked for.
@@ -133,27 +97,12 @@ fn output_of(options: Options, version: Version) -> Text {
     }
   }
 
-  claim if succeeds and options.command is :reprints(_, wanted) and wanted.since is none {
-    any old_edition(_, _, _) returned older {
-      any report.reprints(_, listed, _, _) returned text {
-        result == text and every performer in version.drill.performers {
-          listed.has(performer) == is_moved(performer, older, version.pages)
-        }
-      }
-    }
-  }
-
-  claim if succeeds and options.command is :reprints(_, wanted) and wanted.since is some(file) {
-    any Version.new(_, _) returned printed {
-      is_version_in(file, version.grid, printed)
-        and any report.revision(listed, out_of) returned text {
-          result == text
-            and out_of == version.drill.performers.size
-            and listed.map(reprint => reprint.performer)
-              == version.drill.performers.filter(performer => {
-                not marches_alike(performer, printed, version)
-              })
-        }
+  claim if succeeds and options.command is :reprints(_, wanted) {
+    any report.reprints(list, _, out_of) returned text {
+      result == text
+        and out_of == version.drill.performers.size
+        and are_out_of_date(list.performers(), version.drill.performers, wanted.since, version)
+        and (list is :against_older(_, _)) == (wanted.since is none)
     }
   }
 
@@ -181,14 +130,9 @@ fn output_of(options: Options, version: Version) -> Text {
     }
     :compare(_) => report.comparison(pairings(old_pages(level, version), version.pages))
     :distortion(_) => report.distortion(version, old_pages(level, version))
-    :reprints(_, wanted) if wanted.since is some(file) => {
-      listed = reprints_since(file, version, drill.performers)
-      report.revision(listed, drill.performers.size)
-    }
-    :reprints(_, _) => {
-      all = pairings(old_pages(level, version), version.pages)
-      listed = needing_reprints(drill.performers, all)
-      report.reprints(version.grid.fraction, listed, drill.performers.size, all)
+    :reprints(_, wanted) => {
+      list = reprint_list(drill.performers, wanted.since, level, version)
+      report.reprints(list, version.grid.fraction, drill.performers.size)
     }
     :strides(_, wanted) => {
       timing = timing_for("strides", drill)

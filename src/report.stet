@@ -8,7 +8,7 @@ import ./field { Axis, ticks_per_step }
 import ./legacy { Wording }
 import ./move { HalfwayLines, Move, are_moves_of, moves_of }
 import ./rank as ranks { Rank }
-import ./revision { Reprint }
+import ./reprint_list { ReprintList }
 import ./rounding { Fraction }
 import ./sheet { Sheet, SheetLine }
 import ./strides { Limit, Stride }
@@ -155,39 +155,34 @@ pub fn comparison(pairings: [Pairing]) -> Text {
   "{unicode.format_table(rows, [:left, :left, :left, :right, :left, :right])}\n{totals}"
 }
 
-// `listed` is who needs a new sheet. Each is shown with the sets in which the old one is wrong, and
-// those in which it just rounds another way.
-pub fn reprints(fraction: Fraction, listed: [Text], out_of: Size, pairings: [Pairing]) -> Text {
-  claim has_reprint_rows(result, listed)
+// A row for each performer who needs a new sheet, with the sets that are the reason.
+pub fn reprints(list: ReprintList, fraction: Fraction, out_of: Size) -> Text {
+  claim list.performers().is_empty() or any unicode.format_table(rows, _) returned table_text {
+    result.starts_with(table_text)
+      and rows.size == 1 + list.performers().size
+      and every at, performer in list.performers() { rows[1 + at].first() == performer }
+  }
 
-  changes = pairings
-    .filter(pairing => pairing.is_change())
-    .group_by(pairing => pairing.newer.marcher.performer)
-  rows = listed.map(performer => older_reprint_row(fraction, performer, changes[performer]))
-  reprint_table(["Performer", "Wrong in sets", "Adjusted in sets"], rows, out_of)
+  match list {
+    :against_older(listed, pairings) => {
+      changes = pairings
+        .filter(pairing => pairing.is_change())
+        .group_by(pairing => pairing.newer.marcher.performer)
+      rows = listed.map(performer => older_reprint_row(fraction, performer, changes[performer]))
+      reprint_table(["Performer", "Wrong in sets", "Adjusted in sets"], rows, out_of)
+    }
+    :since_printed(listed) => {
+      rows = listed.map(reprint => reprint_row(reprint.performer, reprint.changed, reprint.dropped))
+      reprint_table(["Performer", "Changed in sets", "Dropped from sets"], rows, out_of)
+    }
+  }
 }
 
+// Has the sets in which the old sheet is wrong, and those in which it just rounds another way.
 fn older_reprint_row(fraction: Fraction, performer: Text, changes: [Pairing]) -> List<Text> {
   wrong = changes.filter(change => change.older.is_wrong(fraction))
   adjusted = changes.filter(change => not change.older.is_wrong(fraction))
   reprint_row(performer, wrong.map(change => change.set), adjusted.map(change => change.set))
-}
-
-// `listed` is who needs a new sheet after the drill was revised.
-pub fn revision(listed: [Reprint], out_of: Size) -> Text {
-  claim has_reprint_rows(result, listed.map(reprint => reprint.performer))
-
-  rows = listed.map(reprint => reprint_row(reprint.performer, reprint.changed, reprint.dropped))
-  reprint_table(["Performer", "Changed in sets", "Dropped from sets"], rows, out_of)
-}
-
-// The text begins with a table that has a row for each of the performers, and for nobody else.
-spec fn has_reprint_rows(text: Text, listed: [Text]) -> Bool {
-  listed.is_empty() or any unicode.format_table(rows, _) returned table_text {
-    text.starts_with(table_text)
-      and rows.size == 1 + listed.size
-      and every at, performer in listed { rows[1 + at].first() == performer }
-  }
 }
 
 fn reprint_table(take headings: List<Text>, take rows: List<List<Text>>, out_of: Size) -> Text {
