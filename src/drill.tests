@@ -1,6 +1,7 @@
 import random
 import unicode
 import ./helpers { drawn_rows }
+import ./timing { Counts }
 import ./unseen { padding, retyped }
 
 fn problem_with(text: Str) -> Text {

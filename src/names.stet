@@ -23,8 +23,6 @@ pub fn tidy(name: Str) -> Text {
   unicode.nfc(unicode.words(visible).join(" "))
 }
 
-pub fn column_name(heading: Str) -> Text { tidy(heading).lower_ascii() }
-
 // Tidies a heading, which unlike a name may have line breaks and control characters.
 pub fn printable(heading: Str) -> Text {
   var safe = ""

@@ -1,5 +1,6 @@
 // Likely mistakes in a drill's file, which get a warning and change nothing else.
-import ./names { column_name, printable }
+import ./drill_file { Column }
+import ./names { printable }
 import ./set_order { Reversal }
 
 pub type Slip =
@@ -22,16 +23,13 @@ pub Slip is Shown {
   }
 }
 
-// `headings` are as they were typed, and `known` has the names of the columns that are read.
-pub fn ignored_columns(headings: [Text], known: [Text]) -> List<Slip> {
+pub fn ignored_columns(unread: [Column]) -> List<Slip> {
   claim every slip in result { slip is :ignored_column(_, _) }
 
   var slips = List<Slip>()
-  for at, heading in headings {
-    shown = printable(heading)
-    if not known.has(column_name(heading)) and not shown.is_empty() {
-      slips.push(:ignored_column(at + 1, shown))
-    }
+  for column in unread {
+    shown = printable(column.heading)
+    if not shown.is_empty() { slips.push(:ignored_column(column.number, shown)) }
   }
 
   slips
