@@ -1,10 +1,9 @@
 // A drill: where each performer stands in each set, as read from a CSV file.
 import ./drill_file { DrillFile, Row }
 import ./field { Point }
-import ./names { look_alikes }
 import ./rank { Member, Rank }
-import ./set_order { agrees, first_reversal, set_order }
-import ./slips { Slip, ignored_columns }
+import ./set_order { agrees, set_order }
+import ./slips { Slip, find_slips }
 import ./timing { Timing }
 
 pub data Marcher { performer: Text, position: Point }
@@ -65,29 +64,8 @@ pub fn Drill.read(text: Str) -> Drill {
   }
 
   timing: Timing? = if file.counts.is_empty() { none } else { Timing(order, file.counts) }
-  var slips = ignored_columns(file.unread_columns)
-  slips += name_slips(file.sets.keys(), file.performers.keys(), sets)
-  if first_reversal(order, file.appearances) is some(reversal) {
-    slips.push(:out_of_order(reversal))
-  }
-
+  slips = find_slips(file, sets)
   Drill { sets, performers: file.performers.keys(), timing, slips }
-}
-
-// `sets` and `performers` are as first named, and `formations` are in the show's order.
-fn name_slips(sets: [Text], performers: [Text], formations: [Formation]) -> List<Slip> {
-  claim every slip in result { slip is not :out_of_order(_) }
-
-  var slips = List<Slip>()
-  for names in look_alikes(sets) { slips.push(:sets_alike(names)) }
-  for names in look_alikes(performers) { slips.push(:performers_alike(names)) }
-  for set in formations {
-    for names in look_alikes(set.ranks.map(rank => rank.name)) {
-      slips.push(:ranks_alike(set.name, names))
-    }
-  }
-
-  slips
 }
 
 fn formation_of(name: Str, rows: [Row]) -> Formation {
