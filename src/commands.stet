@@ -4,7 +4,7 @@ import ./drill { Drill }
 import ./failure { Failure }
 import ./inputs { old_pages }
 import ./legacy { Level }
-import ./names { tidy }
+import ./names { standard_spelling }
 import ./options { Options, Reprints, Sheets, Strides }
 import ./report { SheetLayout }
 import ./reprint_list { are_out_of_date, reprint_list }
@@ -74,14 +74,14 @@ fn performers_to_print(wanted: Sheets, level: Level, version: Version) -> List<T
 // Those whom --performer names, or everyone if it isn't given.
 spec fn asked_for(drill: Drill, names: [Text]) -> [Text] {
   drill.performers.filter(
-    performer => names.is_empty() or any name in names { tidy(name) == performer }
+    performer => names.is_empty() or any name in names { standard_spelling(name) == performer }
   )
 }
 
 fn chosen_performers(drill: Drill, typed: [Text]) -> List<Text> {
   claim if succeeds { result == asked_for(drill, typed) }
 
-  names = typed.map(name => tidy(name))
+  names = typed.map(name => standard_spelling(name))
   if names.first_where(name => not drill.performers.has(name)) is some(unknown) {
     fail Failure.bad_input("the drill has no performer {unknown}")
   }

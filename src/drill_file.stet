@@ -1,7 +1,7 @@
 // Reads the rows of a drill's CSV file, and refuses one that's bad or contradicts an earlier one.
 import csv
 import ./field { Point, Steps }
-import ./names { is_control, tidy }
+import ./names { is_control, standard_spelling }
 import ./set_order { Appearance }
 import ./timing { Counts }
 import ./trimming { trim_cells }
@@ -46,7 +46,7 @@ pub fn DrillFile.read(text: Str) -> DrillFile {
 }
 
 fn DrillFile.add(edit self, cells: Cells, line: Int) {
-  (set, performer) = (tidy(cells.set), tidy(cells.performer))
+  (set, performer) = (standard_spelling(cells.set), standard_spelling(cells.performer))
   appearance = Appearance { set, performer }
   if @placed.has(appearance) { fail PlacedTwice { line, set, performer } }
 
@@ -63,7 +63,7 @@ fn DrillFile.add(edit self, cells: Cells, line: Int) {
 }
 
 // The name of the field in Cells that a heading stands for, if it stands for any.
-fn column_name(heading: Str) -> Text { tidy(heading).lower_ascii() }
+fn column_name(heading: Str) -> Text { standard_spelling(heading).lower_ascii() }
 
 fn unread_columns(headings: [Text]) -> List<Column> {
   known = csv.column_names<Cells>()
@@ -91,7 +91,7 @@ type Coordinate = Steps where -10_000 <= it <= 10_000, "must be from -10000 to 1
 
 // Names are printed, so they mustn't be able to break a line or control a terminal.
 type OneLine = Text
-  where not tidy(it).is_empty() and not it.chars.any(c => is_control(c)),
+  where not standard_spelling(it).is_empty() and not it.chars.any(c => is_control(c)),
     "must be one line of text, and not blank"
 
 type Name = OneLine
@@ -102,7 +102,7 @@ type RankList = OneLine
 fn ranks_in(list: RankList) -> List<Text> {
   var names = List<Text>()
   for typed in list.split(';') {
-    name = tidy(typed)
+    name = standard_spelling(typed)
     if not name.is_empty() { names.push_unique(name) }
   }
 

@@ -1,7 +1,7 @@
 // Likely mistakes in a drill's file, which get a warning and change nothing else.
 import ./drill { Formation }
 import ./drill_file { Column, DrillFile }
-import ./names { is_control, tidy }
+import ./names { is_control, standard_spelling }
 import ./set_order { Reversal, agrees, first_reversal }
 
 pub type Slip =
@@ -59,7 +59,7 @@ fn heading_in_warning(heading: Str) -> Text {
     if c.is_space() or not is_control(c) { safe.push_char(c) }
   }
 
-  tidy(safe)
+  standard_spelling(safe)
 }
 
 fn name_slips(file: DrillFile, sets: [Formation]) -> List<Slip> {

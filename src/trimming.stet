@@ -16,13 +16,13 @@ fn trim_row(row: Str) -> Text {
 }
 
 fn trim_cell(cell: Str) -> Text {
-  trimmed = trim(cell)
+  trimmed = without_padding(cell)
   in_quotes = trimmed.strip_prefix("\"")?.strip_suffix("\"") else return trimmed
-  value = trim(in_quotes)
+  value = without_padding(in_quotes)
   if value.is_empty() { "" } else { "\"{value}\"" }
 }
 
-fn trim(text: Str) -> Str { unicode.trim_where(text, c => is_padding(c)) }
+fn without_padding(text: Str) -> Str { unicode.trim_where(text, c => is_padding(c)) }
 
 // A quote inside a quoted cell is doubled, so it closes the cell and opens it again.
 fn split_outside_quotes(text: Str, separator: Ascii) -> List<Str> {
