@@ -56,38 +56,28 @@ pub fn first_reversal(order: [Text], rows: [Appearance]) -> Reversal? {
   // There's one exactly when someone's sets don't go as the file has them.
   claim (result is none) == agrees(order, rows)
 
-  var places = Map<Text, Int>(), latest = Map<Text, Int>()
-  for at, name in order {
-    invariant every known, its_place in places { order.get(its_place) == known }
-
-    places[name] = at
-  }
-
-  for at, row in rows {
-    invariant has_latest_sets(latest, order, rows, at)
+  for at, link in links_by_row(order, rows) {
     invariant every done in 0..at {
       above = last_row(rows, done, rows[done].performer)
       above == -1 or place(order, rows[above].set) < place(order, rows[done].set)
     }
 
-    own = places[row.set]
-    if latest.get(row.performer) is some(previous) and own < previous {
-      return Reversal { performer: row.performer, previous: order[previous], set: row.set }
+    if link is some(Link { from, to }) and to < from {
+      return Reversal { performer: rows[at].performer, previous: order[from], set: order[to] }
     }
-
-    latest[row.performer] = own
   }
 
   proof first_rows_agree(order, rows, rows.size)
   none
 }
 
-// Someone goes straight from one set to another. Sets are numbered as they're first named.
+// Someone goes straight from one set to another. Sets go by their places in a list of names.
 data Link { from: Int, to: Int }
 
-fn links_of(names: [Text], rows: [Appearance]) -> Set<Link> {
-  claim every link in result { is_from_rows(link, names, rows) }
-  claim every at in 0..rows.size { has_link_for(result, names, rows, at) }
+// For each row, the link from its performer's previous row, or none if it's their first.
+fn links_by_row(names: [Text], rows: [Appearance]) -> List<Link?> {
+  claim result.size == rows.size
+    and every at, link in result { leads_to_row(link, names, rows, at) }
 
   var numbers = Map<Text, Int>()
   for number, name in names {
@@ -96,18 +86,25 @@ fn links_of(names: [Text], rows: [Appearance]) -> Set<Link> {
     numbers[name] = number
   }
 
-  var links = Set<Link>(), latest = Map<Text, Int>()
+  var links = List<Link?>(), latest = Map<Text, Int>()
   for at, row in rows {
-    invariant every link in links { is_from_rows(link, names, rows) }
-    invariant every done in 0..at { has_link_for(links, names, rows, done) }
+    invariant links.size == at
+      and every done, link in links { leads_to_row(link, names, rows, done) }
     invariant has_latest_sets(latest, names, rows, at)
 
     to = numbers[row.set]
-    if latest.get(row.performer) is some(from) { links.add(Link { from, to }) }
+    links.push(latest.get(row.performer).map(from => Link { from, to }))
     latest[row.performer] = to
   }
 
   links
+}
+
+fn links_of(names: [Text], rows: [Appearance]) -> Set<Link> {
+  claim every link in result { is_from_rows(link, names, rows) }
+  claim every at in 0..rows.size { has_link_for(result, names, rows, at) }
+
+  Set.of(links_by_row(names, rows).filter_map(link => link))
 }
 
 // Takes the lowest set that has no link from an untaken one, until all are taken. Returns none if

@@ -34,6 +34,16 @@ spec fn joins(link: Link, names: [Text], above: Appearance, row: Appearance) -> 
   names.get(link.from) == above.set and names.get(link.to) == row.set
 }
 
+// The link joins this row to its performer's row before, and is none if there isn't one.
+spec fn leads_to_row(link: Link?, names: [Text], rows: [Appearance], at: Int) -> Bool {
+  above = last_row(rows, at, rows[at].performer)
+  if link is some(known) {
+    above >= 0 and joins(known, names, rows[above], rows[at])
+  } else {
+    above == -1
+  }
+}
+
 // The link leads from one of a performer's rows to a later one.
 spec fn is_from_rows(link: Link, names: [Text], rows: [Appearance]) -> Bool {
   any at, row in rows {
