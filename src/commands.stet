@@ -65,6 +65,7 @@ fn performers_to_print(wanted: Sheets, level: Level, version: Version) -> List<T
   }
 
   chosen = chosen_performers(version.drill, wanted.performer)
+  prove chosen.all_distinct(performer => performer)
 
   // A full run of sheets has no use for the old ones.
   if wanted.since is none and not wanted.reprints { return chosen }

@@ -78,6 +78,9 @@ pub fn needing_reprints(performers: [Text], pairings: [Pairing]) -> List<Text> {
     }
   }
 
+  // They keep their order.
+  claim result == performers.filter(performer => result.has(performer))
+
   moved = Set.of(
     pairings.filter(pairing => pairing.is_change()).map(pairing => pairing.newer.marcher.performer)
   )

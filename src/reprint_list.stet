@@ -46,6 +46,10 @@ pub fn reprint_list(
   version: Version,
 ) -> ReprintList {
   claim if succeeds { are_out_of_date(result.performers(), among, since, version) }
+  claim if succeeds and among.all_distinct(performer => performer) {
+    result.performers().all_distinct(performer => performer)
+  }
+
   claim if succeeds { (result is :against_older(_, _)) == (since is none) }
 
   if since is some(file) {
@@ -53,6 +57,13 @@ pub fn reprint_list(
     return :since_printed(reprints_between(printed, version, among))
   }
 
-  all = pairings(old_pages(level, version), version.pages)
-  :against_older(needing_reprints(among, all), all)
+  older = old_pages(level, version)
+  all = pairings(older, version.pages)
+  listed = needing_reprints(among, all)
+  prove every performer in among {
+    listed.has(performer) == is_moved(performer, older, version.pages)
+  }
+
+  prove listed == among.filter(performer => is_moved(performer, older, version.pages))
+  :against_older(listed, all)
 }
