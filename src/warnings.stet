@@ -25,11 +25,8 @@ pub fn warn_of_crowds(version: Version, wants_halfway: Bool) -> Bool {
   claim every page in version.pages { has_warned_of(version.grid.fraction, "in", page) }
   claim if wants_halfway {
     every at in 1..version.pages.size {
-      has_warned_of(
-        version.grid.fraction,
-        "halfway to",
-        halfway_page(version.grid, version.pages[at - 1], version.pages[at]),
-      )
+      on_the_way = halfway_page(version.grid, version.pages[at - 1], version.pages[at])
+      has_warned_of(version.grid.fraction, "halfway to", on_the_way)
     }
   }
 
@@ -38,14 +35,9 @@ pub fn warn_of_crowds(version: Version, wants_halfway: Bool) -> Bool {
   for at, page in version.pages {
     invariant has_warned == any done in 0..at { has_crowd_at(version, wants_halfway, done) }
 
-    if wants_halfway
-        and at > 0
-        and warn_of_page(
-          fraction,
-          "halfway to",
-          halfway_page(version.grid, version.pages[at - 1], version.pages[at]),
-        ) {
-      has_warned = true
+    if wants_halfway and at > 0 {
+      on_the_way = halfway_page(version.grid, version.pages[at - 1], page)
+      if warn_of_page(fraction, "halfway to", on_the_way) { has_warned = true }
     }
 
     if warn_of_page(fraction, "in", page) { has_warned = true }
@@ -60,13 +52,11 @@ pub spec fn has_crowd(version: Version, wants_halfway: Bool) -> Bool {
 
 // Two marchers are on one spot in set `at`, or halfway to it if that's wanted.
 spec fn has_crowd_at(version: Version, wants_halfway: Bool, at: Int) -> Bool {
-  is_crowded(version.grid.fraction, version.pages[at])
+  (grid, pages) = (version.grid, version.pages)
+  is_crowded(grid.fraction, pages[at])
     or (wants_halfway
       and at > 0
-      and is_crowded(
-        version.grid.fraction,
-        halfway_page(version.grid, version.pages[at - 1], version.pages[at]),
-      ))
+      and is_crowded(grid.fraction, halfway_page(grid, pages[at - 1], pages[at])))
 }
 
 spec fn has_warned_of(fraction: Fraction, when: Str, page: Page) -> Bool {
