@@ -14,6 +14,12 @@ pub fn grid_of(level: Level, fraction: Steps) -> Grid {
 
 pub fn drill_of(rows: Str) -> Drill { Drill.read("set,performer,x,y\n{rows}") }
 
+// Why a drill is refused, or "none" if it isn't.
+pub fn problem_with(text: Str) -> Text {
+  _ = Drill.read(text) catch e { return "{e}" }
+  "none"
+}
+
 // Rows of a set and a performer. Each performer is in some of one show's sets, and may have a row
 // out of place. Their rows are mixed with the others', or come all together.
 pub fn drawn_rows(edit rng: random.Rng) -> List<(Text, Text)> {
