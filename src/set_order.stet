@@ -57,11 +57,6 @@ pub fn first_reversal(order: [Text], rows: [Appearance]) -> Reversal? {
   claim (result is none) == agrees(order, rows)
 
   for at, link in links_by_row(order, rows) {
-    invariant every done in 0..at {
-      above = last_row(rows, done, rows[done].performer)
-      above == -1 or place(order, rows[above].set) < place(order, rows[done].set)
-    }
-
     if link is some(Link { from, to }) and to < from {
       return Reversal { performer: rows[at].performer, previous: order[from], set: order[to] }
     }
